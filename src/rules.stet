@@ -1,0 +1,76 @@
+// What a caller asks of a walk, and which requests make no sense.
+
+// A move that a walk may make. An unconstrained walk makes it with a chance of its weight over the
+// total of the weights, so a step of weight 0 is never taken.
+pub data Step { size: Int, weight: Int = 1 }
+
+// A lower or an upper limit. A path may stand on a limit, but not beyond it. A moving limit has a
+// value for the start and then one for each step.
+pub type Limit = unlimited | fixed(Int) | moving(List<Int>)
+
+// Where a path has to be. All bounds are inclusive.
+pub type Target = anywhere | exactly(Int) | at_least(Int) | at_most(Int) | between(Int, Int)
+
+// Where a path has to be once it has taken `step` steps.
+pub data Checkpoint { step: Int, target: Target }
+
+pub data Rules {
+  steps: List<Step>,
+  length: Int,  // A path has this many steps, and so one more position.
+  start: Int = 0,
+  lower: Limit = :unlimited,
+  upper: Limit = :unlimited,
+  checkpoints: List<Checkpoint> = [],
+  end: Target = :anywhere,
+}
+
+// Why some rules can't be read as a question about walks. Rules that are merely impossible to meet
+// aren't among these.
+pub type BadRules =
+  | bad_length(Int)
+  | no_steps
+  | negative_weight(Step)
+  | position_overflow(Step)
+  | wrong_limit_size(Int)
+  | checkpoint_outside_walk(Int)
+
+BadRules is Shown {
+  fn text(self) -> Text {
+    match self {
+      :bad_length(length) => "a walk can't have {length} steps"
+      :no_steps => "no step has a weight above 0"
+      :negative_weight(step) => "the step of size {step.size} has a negative weight"
+      :position_overflow(step) => "steps of size {step.size} could take a position out of an Int"
+      :wrong_limit_size(size) =>
+        "a moving limit has {size} values, but needs one for the start and one for each step"
+      :checkpoint_outside_walk(step) =>
+        "a checkpoint is at step {step}, which the walk doesn't have"
+    }
+  }
+}
+
+pub fn Rules.validate(self) fails BadRules {
+  // A path's positions have to fit in a list.
+  if not 0 <= @length < Size.max_items() { fail :bad_length(@length) }
+
+  for step in @steps {
+    if step.weight < 0 { fail :negative_weight(step) }
+
+    // Walks that left the range of an Int would be missing from the count.
+    farthest = i128(@length) * step.size + @start
+    if step.weight > 0 and Int.of(farthest) is none { fail :position_overflow(step) }
+  }
+
+  if not @steps.any(step => step.weight > 0) { fail :no_steps }
+
+  @lower.validate(@length)
+  @upper.validate(@length)
+
+  for checkpoint in @checkpoints {
+    if not 0 <= checkpoint.step <= @length { fail :checkpoint_outside_walk(checkpoint.step) }
+  }
+}
+
+fn Limit.validate(self, length: Int) fails BadRules {
+  if self is :moving(values) and values.size - 1 != length { fail :wrong_limit_size(values.size) }
+}

@@ -1,0 +1,56 @@
+fn coin() -> Rules {
+  Rules { steps: [Step { size: -1 }, Step { size: 1 }], length: 2 }
+}
+
+test "a length is 0 or more, and fits in a list" {
+  expect Rules { ..coin(), length: 0 }.validate() succeeds
+  length = each(-1, Int.min_value(), Int.max_value())
+  expect Rules { ..coin(), length }.validate() fails BadRules.bad_length(length)
+}
+
+test "some step has to have weight, and none may have less than 0" {
+  unused = Step { size: 1, weight: 0 }
+  negative = Step { size: 2, weight: -1 }
+  expect Rules { ..coin(), steps: [] }.validate() fails :no_steps
+  expect Rules { ..coin(), steps: [unused] }.validate() fails :no_steps
+  expect Rules { ..coin(), steps: [unused, Step { size: 0 }] }.validate() succeeds
+  expect Rules { ..coin(), steps: [negative] }.validate() fails BadRules.negative_weight(negative)
+}
+
+test "a walk may reach the ends of an Int, but not pass them" {
+  expect Rules { ..coin(), start: Int.max_value() - 2 }.validate() succeeds
+  expect Rules { ..coin(), start: Int.min_value() + 2 }.validate() succeeds
+  start = each(Int.max_value() - 1, Int.min_value() + 1)
+  expect Rules { ..coin(), start }.validate() fails :position_overflow(_)
+}
+
+test "a step that's never taken can't overflow" {
+  steps: List<Step> = [Step { size: 1 }, Step { size: Int.max_value(), weight: 0 }]
+  expect Rules { ..coin(), steps }.validate() succeeds
+}
+
+test "a moving limit has a value for every position" {
+  expect Rules { ..coin(), lower: :moving([0, 0, 0]) }.validate() succeeds
+  expect Rules { ..coin(), lower: :moving([0, 0]) }.validate() fails :wrong_limit_size(2)
+  expect Rules { ..coin(), upper: :moving([0, 0, 0, 0]) }.validate() fails :wrong_limit_size(4)
+}
+
+fn with_checkpoint_at(step: Int) -> Rules {
+  Rules { ..coin(), checkpoints: [Checkpoint { step, target: :anywhere }] }
+}
+
+test "a checkpoint is at the start or at one of the steps" {
+  expect with_checkpoint_at(each(0..=2)).validate() succeeds
+  expect with_checkpoint_at(-1).validate() fails :checkpoint_outside_walk(-1)
+  expect with_checkpoint_at(3).validate() fails :checkpoint_outside_walk(3)
+}
+
+test "each refusal says what's wrong" {
+  step = Step { size: 7 }
+  expect "{BadRules.bad_length(-1)}" == "a walk can't have -1 steps"
+  expect "{BadRules.no_steps}" == "no step has a weight above 0"
+  expect "{BadRules.negative_weight(step)}" == "the step of size 7 has a negative weight"
+  expect "{BadRules.position_overflow(step)}".starts_with("steps of size 7 could")
+  expect "{BadRules.wrong_limit_size(2)}".starts_with("a moving limit has 2 values")
+  expect "{BadRules.checkpoint_outside_walk(9)}".starts_with("a checkpoint is at step 9")
+}
