@@ -3,6 +3,7 @@
 
 pub module
 
+import ./src/reach
 import ./src/rules
 
 pub type Rules = rules.Rules
@@ -11,3 +12,4 @@ pub type Limit = rules.Limit
 pub type Target = rules.Target
 pub type Checkpoint = rules.Checkpoint
 pub type BadRules = rules.BadRules
+pub type DiedOut = reach.DiedOut

@@ -1,0 +1,64 @@
+// Judges a walk one step at a time.
+
+import ./rules { BadRules, Limit, Rules, Step, Target }
+
+// All that the rules need to know about a walk's past. Walks that are in the same state after the
+// same number of steps have the same completions.
+pub data State { position: Int }
+
+// The positions from `low` to `high`. There are none if `low` is the greater.
+data Window { low: Int = Int.min_value(), high: Int = Int.max_value() }
+
+// Valid rules, with everything that they say about each step's position folded into one window.
+pub type Course { pub readonly rules: Rules, windows: List<Window> }
+
+pub fn Course.new(take rules: Rules) -> Course fails BadRules {
+  rules.validate()
+
+  var windows = List.filled_by(rules.length + 1, time => Window {
+    low: value_at(rules.lower, time) else Int.min_value(),
+    high: value_at(rules.upper, time) else Int.max_value(),
+  })
+
+  for checkpoint in rules.checkpoints { windows[checkpoint.step].narrow(checkpoint.target) }
+  windows[rules.length].narrow(rules.end)
+
+  Course { rules, windows }
+}
+
+// Returns a walk's state before its first step, or none if the start itself breaks a rule.
+pub fn Course.start(self) -> State? { @arrive(0, @rules.start) }
+
+// Returns the state that a step leads to from `state`, where the walk is after `time` steps. It's
+// none if that step is never taken, or would break a rule.
+pub fn Course.advance(self, time: Int, state: State, step: Step) -> State? {
+  if step.weight == 0 { return none }
+  @arrive(time + 1, i128(state.position) + step.size)
+}
+
+fn Course.arrive(self, time: Int, position: i128) -> State? {
+  window = @windows[time]
+  if not window.low <= position <= window.high { return none }
+  State { position: Int(position) }
+}
+
+fn value_at(limit: Limit, time: Int) -> Int? {
+  match limit {
+    :unlimited => none
+    :fixed(value) => value
+    :moving(values) => values[time]
+  }
+}
+
+fn Window.narrow(edit self, target: Target) {
+  other = match target {
+    :anywhere => Window {}
+    :exactly(position) => Window { low: position, high: position }
+    :at_least(low) => Window { low }
+    :at_most(high) => Window { high }
+    :between(low, high) => Window { low, high }
+  }
+
+  @low = max(@low, other.low)
+  @high = min(@high, other.high)
+}

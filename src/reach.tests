@@ -1,0 +1,48 @@
+import ./rules { Checkpoint, Rules, Step }
+
+fn coin(length: Int) -> Rules {
+  Rules { steps: [Step { size: -1 }, Step { size: 1 }], length }
+}
+
+fn positions(rules: Rules) -> List<List<Int>> {
+  reachable_states(Course(rules)).map(states => states.map(state => state.position).sorted())
+}
+
+test "a free walk spreads out" { expect positions(coin(2)) == [[0], [-1, 1], [-2, 0, 2]] }
+
+test "a walk may stand on a limit, but not beyond it" {
+  rules = Rules { ..coin(3), lower: :fixed(0), upper: :moving([0, 1, 1, 5]) }
+  expect positions(rules) == [[0], [1], [0], [1]]
+}
+
+test "all the checkpoints at one step apply, and so does the end" {
+  checkpoints: List<Checkpoint> = [
+    Checkpoint { step: 3, target: :at_most(2) },
+    Checkpoint { step: 2, target: :between(0, 2) },
+    Checkpoint { step: 3, target: :at_least(0) },
+  ]
+
+  rules = Rules { ..coin(4), checkpoints, end: :exactly(2) }
+  expect positions(rules) == [[0], [-1, 1], [0, 2], [1], [2]]
+}
+
+test "a start that breaks a rule dies at step 0" {
+  expect positions(Rules { ..coin(3), lower: :fixed(1) }) fails DiedOut { step: 0 }
+  expect positions(Rules { ..coin(0), end: :exactly(1) }) fails DiedOut { step: 0 }
+}
+
+test "walks die where a limit overtakes them, and not where they were doomed" {
+  rules = Rules { ..coin(4), lower: :moving([0, 0, 0, 4, 0]) }
+  expect positions(rules) fails DiedOut { step: 3 }
+  expect "{DiedOut { step: 3 }}" == "no path meets the rules: all possibilities die out at step 3"
+}
+
+test "an end of the wrong parity, or an empty range, can't be met" {
+  expect positions(Rules { ..coin(5), end: :exactly(0) }) fails DiedOut { step: 5 }
+  expect positions(Rules { ..coin(5), end: :between(1, -1) }) fails DiedOut { step: 5 }
+}
+
+test "a step of weight 0 keeps no walk alive" {
+  steps: List<Step> = [Step { size: -1 }, Step { size: 1, weight: 0 }]
+  expect positions(Rules { steps, length: 9, start: 2, lower: :fixed(0) }) fails DiedOut { step: 3 }
+}
