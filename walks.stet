@@ -3,13 +3,38 @@
 
 pub module
 
-import ./src/reach
-import ./src/rules
+import big { Nat }
 
-pub type Rules = rules.Rules
-pub type Step = rules.Step
-pub type Limit = rules.Limit
-pub type Target = rules.Target
-pub type Checkpoint = rules.Checkpoint
-pub type BadRules = rules.BadRules
+import ./src/chance
+import ./src/counts { Counts }
+import ./src/course { Course }
+import ./src/reach
+import ./src/rules as request
+
+pub type Rules = request.Rules
+pub type Step = request.Step
+pub type Limit = request.Limit
+pub type Target = request.Target
+pub type Checkpoint = request.Checkpoint
+pub type BadRules = request.BadRules
 pub type DiedOut = reach.DiedOut
+pub type Chance = chance.Chance
+
+// The paths that meet some rules, counted once so that any number of them can be drawn.
+pub type Sampler { counts: Counts }
+
+// Counts the completions from every position that a walk can reach. This is where the time and the
+// memory go, so keep the sampler if you want more than one path.
+pub fn Sampler.new(rules: Rules) -> Sampler fails BadRules | DiedOut {
+  Sampler { counts: Counts(Course(rules)) }
+}
+
+// Returns the sum, over the paths that qualify, of the product of each one's step weights. If every
+// weight is 1, that's the number of paths.
+pub fn Sampler.total_weight(self) -> Nat { @counts.total() }
+
+// Returns the chance that an unconstrained walk, with the same start, steps and length, would have
+// qualified.
+pub fn Sampler.chance(self) -> Chance {
+  chance.of(@total_weight(), request.unconstrained_weight(@counts.course.rules))
+}

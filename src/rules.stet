@@ -1,5 +1,7 @@
 // What a caller asks of a walk, and which requests make no sense.
 
+import big { Nat }
+
 // A move that a walk may make. An unconstrained walk makes it with a chance of its weight over the
 // total of the weights, so a step of weight 0 is never taken.
 pub data Step { size: Int, weight: Int = 1 }
@@ -49,7 +51,7 @@ BadRules is Shown {
   }
 }
 
-pub fn Rules.validate(self) fails BadRules {
+internal fn Rules.validate(self) fails BadRules {
   // A path's positions have to fit in a list.
   if not 0 <= @length < Size.max_items() { fail :bad_length(@length) }
 
@@ -74,3 +76,12 @@ pub fn Rules.validate(self) fails BadRules {
 fn Limit.validate(self, length: Int) fails BadRules {
   if self is :moving(values) and values.size - 1 != length { fail :wrong_limit_size(values.size) }
 }
+
+// Returns the total weight of all walks of this length, whether or not they qualify.
+pub fn unconstrained_weight(rules: Rules) -> Nat {
+  var each_step = Nat.zero()
+  for step in rules.steps { each_step = each_step.add(step.big_weight()) }
+  each_step.pow(rules.length)
+}
+
+internal fn Step.big_weight(self) -> Nat { Nat.from_u64(u64(@weight)) }

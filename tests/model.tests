@@ -1,0 +1,126 @@
+// Compares the package with a model that lists every walk, and reads the rules off each whole path.
+// The model calls nothing of the package's.
+
+import big { Nat }
+import random
+import walks { Checkpoint, DiedOut, Limit, Rules, Sampler, Step, Target }
+
+// The paths of some length, each with the product of its step weights.
+type Paths = Map<List<Int>, Int>
+
+fn all_walks(rules: Rules, length: Int) -> Paths {
+  var paths = Paths()
+  if length == 0 {
+    paths[[rules.start]] = 1
+    return paths
+  }
+
+  for path, weight in all_walks(rules, length - 1) {
+    for step in rules.steps.filter(step => step.weight > 0) {
+      paths.get_or_insert(path + [path[length - 1] + step.size], 0) += weight * step.weight
+    }
+  }
+
+  paths
+}
+
+fn hits(target: Target, position: Int) -> Bool {
+  match target {
+    :anywhere => true
+    :exactly(wanted) => position == wanted
+    :at_least(low) => position >= low
+    :at_most(high) => position <= high
+    :between(low, high) => position >= low and position <= high
+  }
+}
+
+fn breaks_a_rule(rules: Rules, path: [Int]) -> Bool {
+  for time, position in path {
+    if rules.lower is :fixed(low) and position < low { return true }
+    if rules.upper is :fixed(high) and position > high { return true }
+    if rules.lower is :moving(lows) and position < lows[time] { return true }
+    if rules.upper is :moving(highs) and position > highs[time] { return true }
+  }
+
+  for point in rules.checkpoints {
+    if path.get(point.step) is some(position) and not hits(point.target, position) { return true }
+  }
+
+  is_complete = path.size == rules.length + 1
+  is_complete and not hits(rules.end, path[rules.length])
+}
+
+fn survivors(rules: Rules, length: Int) -> Paths {
+  all_walks(rules, length).filter((path, _) => not breaks_a_rule(rules, path))
+}
+
+fn first_empty_step(rules: Rules) -> Int? {
+  for time in 0..=rules.length {
+    if survivors(rules, time).is_empty() { return time }
+  }
+
+  none
+}
+
+// Rules are made from a seed, with every number near the others. Rules with independent numbers
+// would nearly all die at the start.
+fn small_rules(edit rng: random.Rng) -> Rules {
+  length = rng.between(0, 6)
+  var steps: List<Step> = [Step { size: rng.between(0, 2), weight: rng.between(1, 2) }]
+  for _ in 0..rng.between(1, 2) {
+    steps.push(Step { size: rng.between(-2, 1), weight: rng.between(0, 2) })
+  }
+
+  rng.shuffle(edit steps)
+  checkpoints = List.filled_by(rng.below(3), _ => {
+    Checkpoint { step: rng.between(0, length), target: small_target(edit rng) }
+  })
+
+  Rules {
+    steps,
+    length,
+    start: rng.between(-1, 1),
+    lower: small_limit(edit rng, length, -4, 0),
+    upper: small_limit(edit rng, length, 0, 5),
+    checkpoints,
+    end: small_target(edit rng),
+  }
+}
+
+fn small_limit(edit rng: random.Rng, length: Int, low: Int, high: Int) -> Limit {
+  match rng.below(4) {
+    0 => :fixed(rng.between(low, high))
+    1 => :moving(List.filled_by(length + 1, _ => rng.between(low, high)))
+    else => :unlimited
+  }
+}
+
+fn small_target(edit rng: random.Rng) -> Target {
+  match rng.below(7) {
+    0 => :exactly(rng.between(-2, 2))
+    1 => :at_least(rng.between(-3, 1))
+    2 => :at_most(rng.between(-1, 3))
+    3 => :between(rng.between(-3, 1), rng.between(0, 3))
+    else => :anywhere
+  }
+}
+
+fn nat(number: Int) -> Nat { Nat.from_u64(u64(number)) }
+
+test "the count, the chance and the step of dying out are the model's" (seed: u64) {
+  var rng = random.new(seed)
+  for _ in 0..10 {
+    rules = small_rules(edit rng)
+    if first_empty_step(rules) is some(step) {
+      expect Sampler(rules) fails DiedOut { step }
+      continue
+    }
+
+    sampler = Sampler(rules)
+    part = survivors(rules, rules.length).values().sum()
+    whole = all_walks(rules, rules.length).values().sum()
+    expect sampler.total_weight() == nat(part)
+    expect sampler.chance().numerator == nat(part / part.gcd(whole))
+    expect sampler.chance().denominator == nat(whole / part.gcd(whole))
+  }
+}

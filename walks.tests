@@ -1,0 +1,47 @@
+fn coin(length: Int) -> Rules {
+  Rules { steps: [Step { size: -1 }, Step { size: 1 }], length }
+}
+
+fn total_of(rules: Rules) -> Text { "{Sampler(rules).total_weight()}" }
+fn chance_of(rules: Rules) -> Text { "{Sampler(rules).chance()}" }
+
+test "walks that stay above 0 and return to it are counted by the Catalan numbers" {
+  excursion = Rules { ..coin(10), lower: :fixed(0), end: :exactly(0) }
+  expect total_of(excursion) == "42" and chance_of(excursion) == "21/512"
+  expect total_of(Rules { ..excursion, length: 200 })
+    == "896519947090131496687170070074100632420837521538745909320"
+}
+
+test "a path counts as the product of its weights" {
+  steps: List<Step> = [Step { size: -1, weight: 2 }, Step { size: 1, weight: 3 }]
+  rules = Rules { steps, length: 3, end: :exactly(1) }
+  expect total_of(rules) == "54" and chance_of(rules) == "54/125"
+  expect Sampler(rules).chance().to_float() == 0.432
+}
+
+test "an unconstrained walk is sure to qualify, even one of no steps" {
+  expect chance_of(coin(each(0, 1, 70))) == "1/1"
+}
+
+test "the weights of a size that's listed twice add up, even past an Int" {
+  heavy = Step { size: 1, weight: Int.max_value() }
+  rules = Rules { steps: [heavy, Step { size: 0 }, heavy], length: 1, end: :exactly(1) }
+  expect chance_of(rules) == "18446744073709551614/18446744073709551615"
+}
+
+test "a chance that's too small for a float is still exact" {
+  tiny =
+    Sampler(Rules { ..coin(1200), lower: :moving(List.filled_by(1201, time => time)) }).chance()
+  expect tiny.numerator == Nat.from_u64(1) and tiny.denominator == Nat.from_u64(2).pow(1200)
+  expect tiny.to_float() == 0.0
+}
+
+test "positions may be far apart, and at the ends of an Int" {
+  steps: List<Step> = [Step { size: Int.min_value() }, Step { size: Int.max_value() }]
+  expect chance_of(Rules { steps, length: 1, upper: :fixed(0) }) == "1/2"
+}
+
+test "bad rules and impossible rules fail differently" {
+  expect Sampler(coin(-1)) fails BadRules.bad_length(-1)
+  expect Sampler(Rules { ..coin(4), end: :exactly(1) }) fails DiedOut { step: 4 }
+}
