@@ -38,3 +38,11 @@ pub fn Sampler.total_weight(self) -> Nat { @counts.total() }
 pub fn Sampler.chance(self) -> Chance {
   chance.of(@total_weight(), request.unconstrained_weight(@counts.course.rules))
 }
+
+// Returns the path that holds a ticket, or none unless the ticket is below `total_weight()`. Each
+// path holds as many tickets as the product of its step weights, so this turns a uniform number
+// from any source into an exact draw. With weights of 1, it lists the paths.
+pub fn Sampler.path_for(self, ticket: Nat) -> List<Int>? {
+  if ticket.compare(@total_weight()) >= 0 { return none }
+  @counts.path_for(ticket)
+}

@@ -45,3 +45,18 @@ test "bad rules and impossible rules fail differently" {
   expect Sampler(coin(-1)) fails BadRules.bad_length(-1)
   expect Sampler(Rules { ..coin(4), end: :exactly(1) }) fails DiedOut { step: 4 }
 }
+
+test "with weights of 1, the tickets list the paths in the order of the steps" {
+  sampler = Sampler(Rules { ..coin(4), lower: :fixed(0), end: :exactly(0) })
+  expect sampler.path_for(Nat.zero()) == [0, 1, 0, 1, 0]
+  expect sampler.path_for(Nat.from_u64(1)) == [0, 1, 2, 1, 0]
+  expect sampler.path_for(Nat.from_u64(2)) is none
+}
+
+test "one ticket among 2^600 is enough for a rare path" {
+  steps: List<Step> = [Step { size: 0 }, Step { size: 1, weight: (1 << 60) - 1 }]
+  sampler = Sampler(Rules { steps, length: 10 })
+  expect sampler.total_weight() == Nat.from_u64(2).pow(600)
+  expect sampler.path_for(Nat.zero()) == List.filled(11, 0)
+  expect sampler.path_for(Nat.from_u64(1)) == List.filled(10, 0) + [1]
+}

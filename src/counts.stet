@@ -48,3 +48,41 @@ fn completions(course: Course, time: Int, state: State, later: Layer) -> Nat {
 
   total
 }
+
+// Returns the positions of the path that holds this ticket. The tickets are the numbers below the
+// total, and each path holds as many as its weight.
+pub fn Counts.path_for(self, take ticket: Nat) -> List<Int> {
+  var state = @course.start() else panic("a course that was counted has a start")
+  var path: List<Int> = [state.position]
+  for time in 0..@course.rules.length {
+    (state, ticket) = choose_step(@course, time, state, @layers[time + 1], ticket)
+    path.push(state.position)
+  }
+
+  path
+}
+
+// The steps divide a state's tickets among them, each taking its weight times the completions that
+// it leads to. Returns the state after the step that has this ticket, and a ticket for that state.
+fn choose_step(
+  course: Course,
+  time: Int,
+  state: State,
+  later: Layer,
+  take ticket: Nat,
+) -> (State, Nat) {
+  for step in course.rules.steps {
+    next = course.advance(time, state, step) else continue
+    weight = step.big_weight()
+    if ticket.checked_sub(later[next].mul(weight)) is some(rest) {
+      ticket = rest
+      continue
+    }
+
+    // Each of the next state's tickets stands for `weight` of this one's.
+    division = ticket.div_rem(weight) else panic("a step that's taken has weight")
+    return (next, division.quotient)
+  }
+
+  panic("a ticket is below its state's count")
+}

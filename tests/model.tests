@@ -124,3 +124,19 @@ test "the count, the chance and the step of dying out are the model's" (seed: u6
     expect sampler.chance().denominator == nat(whole / part.gcd(whole))
   }
 }
+
+test "each path that qualifies holds as many tickets as its weight" (seed: u64) {
+  var rng = random.new(seed)
+  for _ in 0..4 {
+    rules = small_rules(edit rng)
+    expected = survivors(rules, rules.length)
+    if expected.is_empty() { continue }
+
+    sampler = Sampler(rules)
+    total = expected.values().sum()
+    var held = Paths()
+    for ticket in 0..total { held.increment(sampler.path_for(nat(ticket)) else []) }
+    expect held == expected
+    expect sampler.path_for(nat(total)) is none
+  }
+}
