@@ -4,12 +4,14 @@
 pub module
 
 import big { Nat }
+import random { Rng }
 
 import ./src/chance
 import ./src/counts { Counts }
 import ./src/course { Course }
 import ./src/reach
 import ./src/rules as request
+import ./src/uniform
 
 pub type Rules = request.Rules
 pub type Step = request.Step
@@ -27,6 +29,12 @@ pub type Sampler { counts: Counts }
 // memory go, so keep the sampler if you want more than one path.
 pub fn Sampler.new(rules: Rules) -> Sampler fails BadRules | DiedOut {
   Sampler { counts: Counts(Course(rules)) }
+}
+
+// Draws a path, as its start and then its position after each step. A path's chance is proportional
+// to the product of its step weights.
+pub fn Sampler.draw(self, edit rng: Rng) -> List<Int> {
+  @counts.path_for(uniform.below(@total_weight(), edit rng))
 }
 
 // Returns the sum, over the paths that qualify, of the product of each one's step weights. If every

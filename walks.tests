@@ -1,3 +1,5 @@
+import random
+
 fn coin(length: Int) -> Rules {
   Rules { steps: [Step { size: -1 }, Step { size: 1 }], length }
 }
@@ -59,4 +61,24 @@ test "one ticket among 2^600 is enough for a rare path" {
   expect sampler.total_weight() == Nat.from_u64(2).pow(600)
   expect sampler.path_for(Nat.zero()) == List.filled(11, 0)
   expect sampler.path_for(Nat.from_u64(1)) == List.filled(10, 0) + [1]
+}
+
+test "paths are drawn in proportion to their weights" {
+  steps: List<Step> = [Step { size: -1 }, Step { size: 0, weight: 2 }, Step { size: 1, weight: 3 }]
+  sampler = Sampler(Rules { steps, length: 2, lower: :fixed(0), end: :at_most(1) })
+  var rng = random.new(3), drawn = Map<List<Int>, Int>()
+  for _ in 0..19_000 { drawn.increment(sampler.draw(edit rng)) }
+
+  // The margin is about four standard deviations.
+  weights: List<(List<Int>, Int)> = [([0, 0, 0], 4), ([0, 0, 1], 6), ([0, 1, 0], 3), ([0, 1, 1], 6)]
+  expect drawn.size == weights.size
+  for (path, weight) in weights { expect (drawn[path] - 1000 * weight).abs() <= 250 }
+}
+
+test "a seed repeats its paths" (seed: u64) {
+  sampler = Sampler(coin(80))
+  var one = random.new(seed), other = random.new(seed)
+  first = sampler.draw(edit one)
+  expect first == sampler.draw(edit other)
+  expect first != sampler.draw(edit one)
 }
