@@ -82,3 +82,33 @@ test "a seed repeats its paths" (seed: u64) {
   expect first == sampler.draw(edit other)
   expect first != sampler.draw(edit one)
 }
+
+// Lists the paths of rules whose weights are all 1.
+fn paths_of(rules: Rules) -> List<List<Int>> {
+  sampler = Sampler(rules)
+  var paths = List<List<Int>>()
+  while sampler.path_for(Nat.from_u64(u64(paths.size))) is some(path) { paths.push(path) }
+  paths
+}
+
+test "neither a tie nor the first lead is a lead change" {
+  expect paths_of(Rules { ..coin(3), lead_changes: 1 }) == [[0, -1, 0, 1], [0, 1, 0, -1]]
+  expect paths_of(Rules { ..coin(3), lead_changes: 0 }).has([0, 1, 0, 1])
+}
+
+test "a start off 0 is a lead, and a step may jump over the tie" {
+  steps: List<Step> = [Step { size: -2 }, Step { size: 2 }]
+  expect paths_of(Rules { steps, length: 2, start: 1, lead_changes: 2 }) == [[1, -1, 1]]
+}
+
+test "a walk dies at the lead change too many, or at the end with too few" {
+  falling = Rules { steps: [Step { size: -1 }], length: 9, start: 2 }
+  expect Sampler(Rules { ..falling, lead_changes: 0 }) fails DiedOut { step: 3 }
+  expect Sampler(Rules { ..falling, lead_changes: 2 }) fails DiedOut { step: 9 }
+}
+
+// This is theorem 1 in section III.5 of Feller's An Introduction to Probability Theory.
+test "a coin changes sign r times in 2n + 1 tosses on 2 * choose(2n + 1, n - r) paths" {
+  (changes, choices) = each((0, 352_716), (1, 293_930), (5, 20_349), (10, 1))
+  expect total_of(Rules { ..coin(21), lead_changes: changes }) == "{2 * choices}"
+}

@@ -3,8 +3,13 @@
 import ./rules { BadRules, Limit, Rules, Step, Target }
 
 // All that the rules need to know about a walk's past. Walks that are in the same state after the
-// same number of steps have the same completions.
-pub data State { position: Int }
+// same number of steps have the same completions. A field keeps its default if no rule asks about
+// it, so that it doesn't multiply the states.
+pub data State {
+  position: Int,
+  leader: Int = 0,  // This is the sign of the last position that wasn't 0.
+  lead_changes: Int = 0,
+}
 
 // The positions from `low` to `high`. There are none if `low` is the greater.
 data Window { low: Int = Int.min_value(), high: Int = Int.max_value() }
@@ -27,19 +32,32 @@ pub fn Course.new(take rules: Rules) -> Course fails BadRules {
 }
 
 // Returns a walk's state before its first step, or none if the start itself breaks a rule.
-pub fn Course.start(self) -> State? { @arrive(0, @rules.start) }
+pub fn Course.start(self) -> State? { @arrive(0, State { position: @rules.start }, @rules.start) }
 
 // Returns the state that a step leads to from `state`, where the walk is after `time` steps. It's
 // none if that step is never taken, or would break a rule.
 pub fn Course.advance(self, time: Int, state: State, step: Step) -> State? {
   if step.weight == 0 { return none }
-  @arrive(time + 1, i128(state.position) + step.size)
+  @arrive(time + 1, state, i128(state.position) + step.size)
 }
 
-fn Course.arrive(self, time: Int, position: i128) -> State? {
+fn Course.arrive(self, time: Int, before: State, position: i128) -> State? {
   window = @windows[time]
   if not window.low <= position <= window.high { return none }
-  State { position: Int(position) }
+
+  var state = State { ..before, position: Int(position) }
+  if @rules.lead_changes is some(wanted) {
+    side = state.position.sign()
+    if side != 0 and side == -state.leader {
+      if state.lead_changes >= wanted { return none }
+      state.lead_changes += 1
+    }
+
+    if side != 0 { state.leader = side }
+    if time == @rules.length and state.lead_changes != wanted { return none }
+  }
+
+  state
 }
 
 fn value_at(limit: Limit, time: Int) -> Int? {

@@ -24,6 +24,10 @@ pub data Rules {
   upper: Limit = :unlimited,
   checkpoints: List<Checkpoint> = [],
   end: Target = :anywhere,
+
+  // Exactly how many times the path goes from one side of 0 to the other, whether or not it stops
+  // at 0 on the way.
+  lead_changes: Int? = none,
 }
 
 // Why some rules can't be read as a question about walks. Rules that are merely impossible to meet
@@ -35,6 +39,7 @@ pub type BadRules =
   | position_overflow(Step)
   | wrong_limit_size(Int)
   | checkpoint_outside_walk(Int)
+  | negative_lead_changes(Int)
 
 BadRules is Shown {
   fn text(self) -> Text {
@@ -47,6 +52,7 @@ BadRules is Shown {
         "a moving limit has {size} values, but needs one for the start and one for each step"
       :checkpoint_outside_walk(step) =>
         "a checkpoint is at step {step}, which the walk doesn't have"
+      :negative_lead_changes(count) => "the lead can't change {count} times"
     }
   }
 }
@@ -71,6 +77,8 @@ internal fn Rules.validate(self) fails BadRules {
   for checkpoint in @checkpoints {
     if not 0 <= checkpoint.step <= @length { fail :checkpoint_outside_walk(checkpoint.step) }
   }
+
+  if @lead_changes is some(count) and count < 0 { fail :negative_lead_changes(count) }
 }
 
 fn Limit.validate(self, length: Int) fails BadRules {

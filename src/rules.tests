@@ -45,6 +45,11 @@ test "a checkpoint is at the start or at one of the steps" {
   expect with_checkpoint_at(3).validate() fails :checkpoint_outside_walk(3)
 }
 
+test "a number of lead changes is 0 or more" {
+  expect Rules { ..coin(), lead_changes: each(0, 99) }.validate() succeeds
+  expect Rules { ..coin(), lead_changes: -1 }.validate() fails :negative_lead_changes(-1)
+}
+
 test "each refusal says what's wrong" {
   step = Step { size: 7 }
   expect "{BadRules.bad_length(-1)}" == "a walk can't have -1 steps"
@@ -53,4 +58,5 @@ test "each refusal says what's wrong" {
   expect "{BadRules.position_overflow(step)}".starts_with("steps of size 7 could")
   expect "{BadRules.wrong_limit_size(2)}".starts_with("a moving limit has 2 values")
   expect "{BadRules.checkpoint_outside_walk(9)}".starts_with("a checkpoint is at step 9")
+  expect "{BadRules.negative_lead_changes(-1)}" == "the lead can't change -1 times"
 }

@@ -34,6 +34,12 @@ fn hits(target: Target, position: Int) -> Bool {
   }
 }
 
+fn lead_changes(path: [Int]) -> Int {
+  var leaders = path.filter(position => position != 0).map(position => position > 0)
+  leaders.dedup()
+  max(leaders.size - 1, 0)
+}
+
 fn breaks_a_rule(rules: Rules, path: [Int]) -> Bool {
   for time, position in path {
     if rules.lower is :fixed(low) and position < low { return true }
@@ -47,6 +53,10 @@ fn breaks_a_rule(rules: Rules, path: [Int]) -> Bool {
   }
 
   is_complete = path.size == rules.length + 1
+  if rules.lead_changes is some(wanted) {
+    if lead_changes(path) > wanted or (is_complete and lead_changes(path) < wanted) { return true }
+  }
+
   is_complete and not hits(rules.end, path[rules.length])
 }
 
@@ -84,6 +94,7 @@ fn small_rules(edit rng: random.Rng) -> Rules {
     upper: small_limit(edit rng, length, 0, 5),
     checkpoints,
     end: small_target(edit rng),
+    lead_changes: if rng.below(3) == 0 { rng.between(0, 2) } else { none },
   }
 }
 
