@@ -112,3 +112,19 @@ test "a coin changes sign r times in 2n + 1 tosses on 2 * choose(2n + 1, n - r) 
   (changes, choices) = each((0, 352_716), (1, 293_930), (5, 20_349), (10, 1))
   expect total_of(Rules { ..coin(21), lead_changes: changes }) == "{2 * choices}"
 }
+
+test "a path touches its peak, and never passes it" {
+  expect paths_of(Rules { ..coin(3), peak: 1 }) == [[0, -1, 0, 1], [0, 1, 0, -1], [0, 1, 0, 1]]
+}
+
+test "the start may be the peak" {
+  expect paths_of(Rules { ..coin(2), peak: 0 }) == [[0, -1, -2], [0, -1, 0]]
+  expect paths_of(Rules { ..coin(0), peak: 0 }) == [[0]]
+}
+
+test "a walk dies as it passes the peak, or at the end if it never got there" {
+  climbing = Rules { steps: [Step { size: 2 }], length: 5 }
+  expect Sampler(Rules { ..climbing, peak: -1 }) fails DiedOut { step: 0 }
+  expect Sampler(Rules { ..climbing, peak: 3 }) fails DiedOut { step: 2 }
+  expect Sampler(Rules { ..climbing, peak: 11 }) fails DiedOut { step: 5 }
+}

@@ -9,6 +9,7 @@ pub data State {
   position: Int,
   leader: Int = 0,  // This is the sign of the last position that wasn't 0.
   lead_changes: Int = 0,
+  has_touched_peak: Bool = false,
 }
 
 // The positions from `low` to `high`. There are none if `low` is the greater.
@@ -55,6 +56,12 @@ fn Course.arrive(self, time: Int, before: State, position: i128) -> State? {
 
     if side != 0 { state.leader = side }
     if time == @rules.length and state.lead_changes != wanted { return none }
+  }
+
+  if @rules.peak is some(peak) {
+    if state.position > peak { return none }
+    if state.position == peak { state.has_touched_peak = true }
+    if time == @rules.length and not state.has_touched_peak { return none }
   }
 
   state

@@ -28,6 +28,9 @@ pub data Rules {
   // Exactly how many times the path goes from one side of 0 to the other, whether or not it stops
   // at 0 on the way.
   lead_changes: Int? = none,
+
+  // The path's highest position, which it touches at least once and never passes.
+  peak: Int? = none,
 }
 
 // Why some rules can't be read as a question about walks. Rules that are merely impossible to meet

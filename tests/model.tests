@@ -57,6 +57,10 @@ fn breaks_a_rule(rules: Rules, path: [Int]) -> Bool {
     if lead_changes(path) > wanted or (is_complete and lead_changes(path) < wanted) { return true }
   }
 
+  if rules.peak is some(peak) {
+    if path.any(position => position > peak) or (is_complete and path.max() != peak) { return true }
+  }
+
   is_complete and not hits(rules.end, path[rules.length])
 }
 
@@ -95,6 +99,7 @@ fn small_rules(edit rng: random.Rng) -> Rules {
     checkpoints,
     end: small_target(edit rng),
     lead_changes: if rng.below(3) == 0 { rng.between(0, 2) } else { none },
+    peak: if rng.below(3) == 0 { rng.between(0, 3) } else { none },
   }
 }
 
