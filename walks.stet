@@ -52,5 +52,5 @@ pub fn Sampler.chance(self) -> Chance {
 // from any source into an exact draw. With weights of 1, it lists the paths.
 pub fn Sampler.path_for(self, ticket: Nat) -> List<Int>? {
   if ticket.compare(@total_weight()) >= 0 { return none }
-  @counts.path_for(ticket)
+  @counts.path_for(copy ticket)
 }
