@@ -1,13 +1,21 @@
 // Judges a walk one step at a time.
 
+part proofs/course
+
+import ./meaning {
+  allows, extended, fits_int, hits, is_step, is_valid, is_walk, is_within_limits, lead_changes,
+  leader, survives,
+}
 import ./rules { BadRules, Limit, Rules, Step, Target }
+
+pub type Sign = Int where -1 <= it <= 1
 
 // All that the rules need to know about a walk's past. Walks that are in the same state after the
 // same number of steps have the same completions. A field keeps its default if no rule asks about
 // it, so that it doesn't multiply the states.
 pub data State {
   position: Int,
-  leader: Int = 0,  // This is the sign of the last position that wasn't 0.
+  leader: Sign = 0,  // This is the sign of the last position that wasn't 0.
   lead_changes: Int = 0,
   has_touched_peak: Bool = false,
 }
@@ -17,8 +25,15 @@ data Window { low: Int = Int.min_value(), high: Int = Int.max_value() }
 
 // Valid rules, with everything that they say about each step's position folded into one window.
 pub type Course { pub readonly rules: Rules, windows: List<Window> }
+  claim is_valid(@rules) and @windows.size == @rules.length + 1
+  claim every time, window in @windows {
+    every position: Int { window.has(position) == allows(@rules, time, position) }
+  }
 
 pub fn Course.new(take rules: Rules) -> Course fails BadRules {
+  claim succeeds == is_valid(old rules)
+  claim if succeeds { result.rules == old rules }
+
   rules.validate()
 
   var windows = List.filled_by(rules.length + 1, time => Window {
@@ -26,7 +41,20 @@ pub fn Course.new(take rules: Rules) -> Course fails BadRules {
     high: value_at(rules.upper, time) else Int.max_value(),
   })
 
-  for checkpoint in rules.checkpoints { windows[checkpoint.step].narrow(checkpoint.target) }
+  for at, checkpoint in rules.checkpoints {
+    invariant windows.size == rules.length + 1
+    invariant every time, window in windows {
+      every position: Int {
+        window.has(position)
+          == (is_within_limits(rules, time, position) and every done in rules.checkpoints[..at] {
+            if done.step == time { hits(done.target, position) }
+          })
+      }
+    }
+
+    windows[checkpoint.step].narrow(checkpoint.target)
+  }
+
   windows[rules.length].narrow(rules.end)
 
   Course { rules, windows }
@@ -38,11 +66,27 @@ pub fn Course.start(self) -> State? { @arrive(0, State { position: @rules.start 
 // Returns the state that a step leads to from `state`, where the walk is after `time` steps. It's
 // none if that step is never taken, or would break a rule.
 pub fn Course.advance(self, time: Int, state: State, step: Step) -> State? {
+  require 0 <= time < @rules.length
+  claim never panics
+
   if step.weight == 0 { return none }
   @arrive(time + 1, state, i128(state.position) + step.size)
 }
 
+// The state that `start` and `advance` reach by following a path.
+pub spec fn Course.state_after(self, path: [Int]) -> State? {
+  if not 1 <= path.size <= @rules.length + 1 { return none }
+  if path.size == 1 { return @start() }
+
+  before = try @state_after(path[..path.size - 1])
+  position = path[path.size - 1]
+  if fits_int(position) { @arrive(path.size - 1, before, position) } else { none }
+}
+
 fn Course.arrive(self, time: Int, before: State, position: i128) -> State? {
+  require 0 <= time <= @rules.length
+  claim never panics
+
   window = @windows[time]
   if not window.low <= position <= window.high { return none }
 
@@ -76,6 +120,10 @@ fn value_at(limit: Limit, time: Int) -> Int? {
 }
 
 fn Window.narrow(edit self, target: Target) {
+  claim every position: Int {
+    @has(position) == ((old self).has(position) and hits(target, position))
+  }
+
   other = match target {
     :anywhere => Window {}
     :exactly(position) => Window { low: position, high: position }

@@ -2,6 +2,8 @@
 
 import big { Nat }
 
+import ./meaning { is_valid }
+
 // A move that a walk may make. An unconstrained walk makes it with a chance of its weight over the
 // total of the weights, so a step of weight 0 is never taken.
 pub data Step { size: Int, weight: Int = 1 }
@@ -61,6 +63,8 @@ BadRules is Shown {
 }
 
 internal fn Rules.validate(self) fails BadRules {
+  claim succeeds == is_valid(self)
+
   // A path's positions have to fit in a list.
   if not 0 <= @length < Size.max_items() { fail :bad_length(@length) }
 

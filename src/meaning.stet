@@ -1,0 +1,94 @@
+// What the rules mean, said of whole paths. The package's claims are written in these terms. None
+// of this is compiled, and none of it calls the code that it judges.
+
+import ./rules { Limit, Rules, Step, Target }
+
+// Whether the rules make sense, though they may be impossible to meet.
+pub spec fn is_valid(rules: Rules) -> Bool {
+  0 <= rules.length < Size.max_items()
+    and (any step in rules.steps { step.weight > 0 })
+    and (every step in rules.steps { step.weight >= 0 })
+    and (every step in rules.steps {
+      if step.weight > 0 { fits_int(rules.start + rules.length * step.size) }
+    })
+    and (if rules.lower is :moving(values) { values.size == rules.length + 1 })
+    and (if rules.upper is :moving(values) { values.size == rules.length + 1 })
+    and (every checkpoint in rules.checkpoints { 0 <= checkpoint.step <= rules.length })
+    and (if rules.lead_changes is some(count) { count >= 0 })
+}
+
+pub spec fn fits_int(number: Int) -> Bool { Int.min_value() <= number <= Int.max_value() }
+
+// Whether a path meets all of the rules.
+pub spec fn qualifies(rules: Rules, path: [Int]) -> Bool {
+  path.size == rules.length + 1 and survives(rules, path)
+}
+
+// Whether a path, which may be unfinished, has broken no rule so far.
+pub spec fn survives(rules: Rules, path: [Int]) -> Bool {
+  is_walk(rules, path)
+    and (every time, position in path { allows(rules, time, position) })
+    and (if rules.lead_changes is some(count) {
+      lead_changes(path) <= count and if path.size > rules.length { lead_changes(path) == count }
+    })
+    and (if rules.peak is some(peak) {
+      (every position in path { position <= peak })
+        and if path.size > rules.length { path.has(peak) }
+    })
+}
+
+// Whether an unconstrained walk could begin with these positions.
+pub spec fn is_walk(rules: Rules, path: [Int]) -> Bool {
+  1 <= path.size <= rules.length + 1
+    and path[0] == rules.start
+    and every time in 1..path.size { is_step(rules, path[time] - path[time - 1]) }
+}
+
+pub spec fn is_step(rules: Rules, size: Int) -> Bool {
+  any step in rules.steps { step.size == size and step.weight > 0 }
+}
+
+// Whether the limits, the checkpoints and the end let a walk be here after `time` steps.
+pub spec fn allows(rules: Rules, time: Int, position: Int) -> Bool {
+  is_within_limits(rules, time, position)
+    and (every checkpoint in rules.checkpoints {
+      if checkpoint.step == time { hits(checkpoint.target, position) }
+    })
+    and (if time == rules.length { hits(rules.end, position) })
+}
+
+pub spec fn is_within_limits(rules: Rules, time: Int, position: Int) -> Bool {
+  (if rules.lower is :fixed(low) { position >= low })
+    and (if rules.upper is :fixed(high) { position <= high })
+    and (if rules.lower is :moving(lows) { 0 <= time < lows.size and position >= lows[time] })
+    and (if rules.upper is :moving(highs) { 0 <= time < highs.size and position <= highs[time] })
+}
+
+pub spec fn hits(target: Target, position: Int) -> Bool {
+  match target {
+    :anywhere => true
+    :exactly(wanted) => position == wanted
+    :at_least(low) => position >= low
+    :at_most(high) => position <= high
+    :between(low, high) => low <= position <= high
+  }
+}
+
+// The side that was last ahead, as 1 or -1, or 0 if neither has been.
+pub spec fn leader(path: [Int]) -> Int {
+  claim -1 <= result <= 1
+
+  last = path.last() else return 0
+  if last > 0 { 1 } else if last < 0 { -1 } else { leader(path[..path.size - 1]) }
+}
+
+pub spec fn lead_changes(path: [Int]) -> Int {
+  claim result >= 0
+
+  if path.size == 0 { return 0 }
+  before = path[..path.size - 1]
+  lead_changes(before) + if leader(before) != 0 and leader(path) != leader(before) { 1 } else { 0 }
+}
+
+// A path with one more step.
+pub spec fn extended(path: [Int], step: Step) -> [Int] { path + [(path.last() else 0) + step.size] }

@@ -1,0 +1,100 @@
+// Why judging a walk one step at a time agrees with the meaning of the rules.
+
+part of course
+
+spec fn Window.has(self, position: Int) -> Bool { @low <= position <= @high }
+
+// Whether a state has all that the rules need to know about a path.
+spec fn describes(rules: Rules, state: State, path: [Int]) -> Bool {
+  path.size > 0
+    and state.position == path[path.size - 1]
+    and (if rules.lead_changes is not none {
+      state.leader == leader(path) and state.lead_changes == lead_changes(path)
+    })
+    and (if rules.peak is some(peak) { state.has_touched_peak == path.has(peak) })
+}
+
+// A walk could go on to its end with any one step, and still be within an Int.
+proof fn has_room(rules: Rules, path: [Int], step: Step) {
+  require is_valid(rules), is_walk(rules, path), rules.steps.has(step), step.weight > 0
+  decreases path.size
+  claim fits_int(path[path.size - 1])
+  claim fits_int(path[path.size - 1] + (rules.length + 1 - path.size) * step.size)
+
+  if path.size > 1 {
+    before = path[..path.size - 1]
+    size = path[path.size - 1] - path[path.size - 2]
+    prove is_step(rules, size)
+    if rules.steps.first_where(each => each.size == size and each.weight > 0) is some(last) {
+      has_room(rules, before, step)
+      has_room(rules, before, last)
+      between_ends(path[path.size - 2], rules.length + 1 - path.size, size, step.size)
+    }
+  }
+}
+
+proof fn between_ends(from: Int, count: Int, one: Int, other: Int) {
+  require count >= 0,
+    fits_int(from),
+    fits_int(from + (count + 1) * one),
+    fits_int(from + (count + 1) * other)
+  claim fits_int(from + one) and fits_int(from + one + count * other)
+
+  prove if one >= 0 { count * one >= 0 } else { count * one <= 0 }
+  prove if one >= other { count * one >= count * other } else { count * one <= count * other }
+}
+
+proof fn walk_fits(rules: Rules, path: [Int]) {
+  require is_valid(rules), is_walk(rules, path)
+  claim fits_int(path[path.size - 1])
+
+  if rules.steps.first_where(step => step.weight > 0) is some(step) { has_room(rules, path, step) }
+}
+
+// Judging a walk one step at a time agrees with judging its whole path.
+pub proof fn state_matches_path(course: Course, path: [Int]) {
+  require is_walk(course.rules, path)
+  decreases path.size
+  claim (course.state_after(path) is not none) == survives(course.rules, path)
+  claim if course.state_after(path) is some(state) { describes(course.rules, state, path) }
+
+  rules = course.rules
+  time = path.size - 1
+  walk_fits(rules, path)
+  prove course.windows[time].has(path[time]) == allows(rules, time, path[time])
+  if time > 0 {
+    before = path[..time]
+    prove is_walk(rules, before)
+    state_matches_path(course, before)
+    if survives(rules, path) { prefix_survives(rules, path) }
+    prove path == before + [path[time]]
+  } else {
+    prove leader(path[..0]) == 0 and lead_changes(path) == 0
+  }
+}
+
+pub proof fn prefix_survives(rules: Rules, path: [Int]) {
+  require survives(rules, path), path.size > 1
+  claim survives(rules, path[..path.size - 1])
+}
+
+// `advance` gives the state of the path with one more step.
+pub proof fn advance_follows_path(course: Course, path: [Int], state: State, step: Step) {
+  require survives(course.rules, path), path.size <= course.rules.length
+  require course.state_after(path) == some(state), course.rules.steps.has(step), step.weight > 0
+  claim is_walk(course.rules, extended(path, step))
+  claim course.advance(path.size - 1, state, step) == course.state_after(extended(path, step))
+  claim (course.advance(path.size - 1, state, step) is not none)
+    == survives(course.rules, extended(path, step))
+  claim if course.advance(path.size - 1, state, step) is some(next) {
+    extended(path, step) == path + [next.position]
+  }
+
+  longer = extended(path, step)
+  prove is_step(course.rules, step.size)
+  prove longer[..path.size] == path
+  prove is_walk(course.rules, longer)
+  walk_fits(course.rules, longer)
+  state_matches_path(course, path)
+  state_matches_path(course, longer)
+}
