@@ -37,6 +37,23 @@ pub spec fn survives(rules: Rules, path: [Int]) -> Bool {
     })
 }
 
+// Whether some walk takes this many steps without breaking a rule.
+pub spec fn can_last(rules: Rules, steps: Int) -> Bool {
+  any walk: Walk {
+    walk.positions.size == steps + 1 and survives(rules, walk.positions)
+  }
+}
+
+// This lets `any` range over paths of every size, and not just those that fit in memory.
+pub spec data Walk { positions: List<Int> }
+
+// Whether `step` is the first at which all possibilities have died out.
+pub spec fn dies_out_at(rules: Rules, step: Int) -> Bool {
+  0 <= step <= rules.length
+    and not can_last(rules, step)
+    and every earlier in 0..step { can_last(rules, earlier) }
+}
+
 // Whether an unconstrained walk could begin with these positions.
 pub spec fn is_walk(rules: Rules, path: [Int]) -> Bool {
   1 <= path.size <= rules.length + 1
