@@ -9,6 +9,7 @@ import random { Rng }
 import ./src/chance
 import ./src/counts { Counts }
 import ./src/course { Course }
+import ./src/meaning { can_last, dies_out_at, is_valid, overall_weight, qualifying_weight }
 import ./src/reach
 import ./src/rules as request
 import ./src/uniform
@@ -25,9 +26,17 @@ pub type Chance = chance.Chance
 // The paths that meet some rules, counted once so that any number of them can be drawn.
 pub type Sampler { counts: Counts }
 
+// The rules that the sampler was made from.
+pub spec fn Sampler.rules(self) -> Rules { @counts.course.rules }
+
 // Counts the completions from every position that a walk can reach. This is where the time and the
 // memory go, so keep the sampler if you want more than one path.
 pub fn Sampler.new(rules: Rules) -> Sampler fails BadRules | DiedOut {
+  claim (fails BadRules) == not is_valid(rules)
+  claim succeeds == (is_valid(rules) and can_last(rules, rules.length))
+  claim if fails DiedOut(died) { dies_out_at(rules, died.step) }
+  claim if succeeds { result.rules() == rules }
+
   Sampler { counts: Counts(Course(rules)) }
 }
 
@@ -39,11 +48,19 @@ pub fn Sampler.draw(self, edit rng: Rng) -> List<Int> {
 
 // Returns the sum, over the paths that qualify, of the product of each one's step weights. If every
 // weight is 1, that's the number of paths.
-pub fn Sampler.total_weight(self) -> Nat { @counts.total() }
+pub fn Sampler.total_weight(self) -> Nat {
+  claim result.value() == qualifying_weight(@rules())
+
+  @counts.total()
+}
 
 // Returns the chance that an unconstrained walk, with the same start, steps and length, would have
 // qualified.
 pub fn Sampler.chance(self) -> Chance {
+  claim result.denominator.value() > 0
+  claim result.numerator.value() * overall_weight(@rules())
+    == result.denominator.value() * qualifying_weight(@rules())
+
   chance.of(@total_weight(), request.unconstrained_weight(@counts.course.rules))
 }
 

@@ -1,9 +1,15 @@
 // The backward pass, which counts the completions from every state that a walk can reach.
 
+part proofs/counts
+
 import big { Nat }
 
-import ./course { Course, State }
-import ./reach { DiedOut, reachable_states }
+import ./course { Course, State, advance_follows_path, prefix_survives, state_matches_path }
+import ./meaning {
+  can_last, dies_out_at, extended, qualifying_weight, survives, weight_after, weight_through,
+}
+import ./reach { DiedOut, are_successors, reachable_states }
+import ./rules { Rules, Step }
 
 // The completions from each state that a walk can be in after some number of steps. A completion
 // counts as many times as the product of its step weights.
@@ -11,14 +17,24 @@ type Layer = Map<State, Nat>
 
 // `layers` has one for the start, and then one for each step.
 pub type Counts { pub readonly course: Course, layers: List<Layer> }
+  claim are_counted(@course, @layers, 0)
+  claim @course.start() is some(start) and @layers[0].has(start)
 
 pub fn Counts.new(take course: Course) -> Counts fails DiedOut {
+  claim succeeds == can_last((old course).rules, (old course).rules.length)
+  claim if fails DiedOut(died) { dies_out_at((old course).rules, died.step) }
+  claim if succeeds { result.course.rules == (old course).rules }
+
   reachable = reachable_states(course)
   length = course.rules.length
 
   var layers = List.filled(length + 1, Layer())
-  for state in reachable[length] { layers[length][state] = Nat.from_u64(1) }
+  layers[length] = last_layer(reachable[length])
   for time in reverse 0..length {
+    invariant are_counted(course, layers, time)
+    invariant every state in reachable[time] { layers[time].has(state) }
+
+    prove are_successors(course, time, reachable[time], reachable[time + 1])
     layers[time] = count_layer(course, time, reachable[time], layers[time + 1])
   }
 
@@ -27,11 +43,30 @@ pub fn Counts.new(take course: Course) -> Counts fails DiedOut {
 
 // Returns the total weight of the paths that qualify.
 pub fn Counts.total(self) -> Nat {
+  claim result.value() == qualifying_weight(@course.rules)
+
   start = @course.start() else panic("a course that was counted has a start")
+  proof state_matches_path(@course, [@course.rules.start])
+  proof count_is_weight(self, [@course.rules.start], start)
   @layers[0][start]
 }
 
+// A walk that has lasted to the end has one completion, which is to stop.
+fn last_layer(states: [State]) -> Layer {
+  claim every state in states { result.has(state) }
+  claim every _, count in result { count.value() == 1 }
+
+  var layer = Layer()
+  for state in states { layer[state] = Nat.from_u64(1) }
+  layer
+}
+
 fn count_layer(course: Course, time: Int, states: [State], later: Layer) -> Layer {
+  require 0 <= time < course.rules.length
+  proved require every state in states { has_successors(course, time, state, later) }
+  claim every state in states { result.has(state) }
+  claim is_counted(course, time, result, later)
+
   var layer = Layer()
   layer.reserve(states.size)
   for state in states { layer[state] = completions(course, time, state, later) }
@@ -39,8 +74,14 @@ fn count_layer(course: Course, time: Int, states: [State], later: Layer) -> Laye
 }
 
 fn completions(course: Course, time: Int, state: State, later: Layer) -> Nat {
+  require 0 <= time < course.rules.length
+  claim result.value() == course.rules.steps.sum(step => share(course, time, state, later, step))
+
   var total = Nat.zero()
-  for step in course.rules.steps {
+  for at, step in course.rules.steps {
+    invariant total.value()
+      == course.rules.steps[..at].sum(done => share(course, time, state, later, done))
+
     if course.advance(time, state, step) is some(next) {
       total = total.add(later[next].mul(step.big_weight()))
     }

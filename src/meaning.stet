@@ -1,6 +1,8 @@
 // What the rules mean, said of whole paths. The package's claims are written in these terms. None
 // of this is compiled, and none of it calls the code that it judges.
 
+import big
+
 import ./rules { Limit, Rules, Step, Target }
 
 // Whether the rules make sense, though they may be impossible to meet.
@@ -105,6 +107,35 @@ pub spec fn lead_changes(path: [Int]) -> Int {
   if path.size == 0 { return 0 }
   before = path[..path.size - 1]
   lead_changes(before) + if leader(before) != 0 and leader(path) != leader(before) { 1 } else { 0 }
+}
+
+// The total weight of the paths that qualify.
+pub spec fn qualifying_weight(rules: Rules) -> Int { weight_after(rules, [rules.start]) }
+
+// Tries every way to finish a path, and adds up the products of the remaining steps' weights for
+// those that qualify.
+pub spec fn weight_after(rules: Rules, path: [Int]) -> Int {
+  decreases (max(rules.length + 1 - path.size, 0), rules.steps.size + 1)
+
+  if path.size > rules.length {
+    return if qualifies(rules, path) { 1 } else { 0 }
+  }
+
+  weight_through(rules, path, rules.steps)
+}
+
+// The part of that weight whose next step is one of these.
+pub spec fn weight_through(rules: Rules, path: [Int], steps: [Step]) -> Int {
+  decreases (max(rules.length + 1 - path.size, 0), steps.size)
+
+  if steps.size == 0 or path.size > rules.length { return 0 }
+  steps[0].weight * weight_after(rules, extended(path, steps[0]))
+    + weight_through(rules, path, steps[1..])
+}
+
+// The total weight of all walks, whether or not they qualify.
+pub spec fn overall_weight(rules: Rules) -> Int {
+  big.power(rules.steps.sum(step => step.weight), rules.length)
 }
 
 // A path with one more step.

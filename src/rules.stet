@@ -2,7 +2,7 @@
 
 import big { Nat }
 
-import ./meaning { is_valid }
+import ./meaning { is_valid, overall_weight }
 
 // A move that a walk may make. An unconstrained walk makes it with a chance of its weight over the
 // total of the weights, so a step of weight 0 is never taken.
@@ -94,8 +94,15 @@ fn Limit.validate(self, length: Int) fails BadRules {
 
 // Returns the total weight of all walks of this length, whether or not they qualify.
 pub fn unconstrained_weight(rules: Rules) -> Nat {
+  claim result.value() == overall_weight(rules)
+
   var each_step = Nat.zero()
-  for step in rules.steps { each_step = each_step.add(step.big_weight()) }
+  for at, step in rules.steps {
+    invariant each_step.value() == rules.steps[..at].sum(done => done.weight)
+
+    each_step = each_step.add(step.big_weight())
+  }
+
   each_step.pow(rules.length)
 }
 
