@@ -9,9 +9,12 @@ import random { Rng }
 import ./src/chance
 import ./src/counts { Counts }
 import ./src/course { Course }
-import ./src/meaning { can_last, dies_out_at, is_valid, overall_weight, qualifying_weight }
+import ./src/meaning {
+  can_last, dies_out_at, is_valid, overall_weight, qualifies, qualifying_weight,
+}
 import ./src/reach
 import ./src/rules as request
+import ./src/tickets { holder, some_path_has_a_ticket }
 import ./src/uniform
 
 pub type Rules = request.Rules
@@ -25,6 +28,7 @@ pub type Chance = chance.Chance
 
 // The paths that meet some rules, counted once so that any number of them can be drawn.
 pub type Sampler { counts: Counts }
+  claim qualifying_weight(@counts.course.rules) > 0
 
 // The rules that the sampler was made from.
 pub spec fn Sampler.rules(self) -> Rules { @counts.course.rules }
@@ -37,12 +41,16 @@ pub fn Sampler.new(rules: Rules) -> Sampler fails BadRules | DiedOut {
   claim if fails DiedOut(died) { dies_out_at(rules, died.step) }
   claim if succeeds { result.rules() == rules }
 
-  Sampler { counts: Counts(Course(rules)) }
+  counts = Counts(Course(rules))
+  proof some_path_has_a_ticket(rules)
+  Sampler { counts }
 }
 
 // Draws a path, as its start and then its position after each step. A path's chance is proportional
 // to the product of its step weights.
 pub fn Sampler.draw(self, edit rng: Rng) -> List<Int> {
+  claim qualifies(@rules(), result)
+
   @counts.path_for(uniform.below(@total_weight(), edit rng))
 }
 
@@ -68,6 +76,11 @@ pub fn Sampler.chance(self) -> Chance {
 // path holds as many tickets as the product of its step weights, so this turns a uniform number
 // from any source into an exact draw. With weights of 1, it lists the paths.
 pub fn Sampler.path_for(self, ticket: Nat) -> List<Int>? {
+  claim (result is not none) == (ticket.value() < qualifying_weight(@rules()))
+  claim if result is some(path) {
+    qualifies(@rules(), path) and path == holder(@rules(), ticket.value())
+  }
+
   if ticket.compare(@total_weight()) >= 0 { return none }
   @counts.path_for(copy ticket)
 }

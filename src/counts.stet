@@ -6,10 +6,12 @@ import big { Nat }
 
 import ./course { Course, State, advance_follows_path, prefix_survives, state_matches_path }
 import ./meaning {
-  can_last, dies_out_at, extended, qualifying_weight, survives, weight_after, weight_through,
+  can_last, dies_out_at, extended, qualifies, qualifying_weight, survives, weight_after,
+  weight_through,
 }
 import ./reach { DiedOut, are_successors, reachable_states }
 import ./rules { Rules, Step }
+import ./tickets { finish, holder }
 
 // The completions from each state that a walk can be in after some number of steps. A completion
 // counts as many times as the product of its step weights.
@@ -93,10 +95,20 @@ fn completions(course: Course, time: Int, state: State, later: Layer) -> Nat {
 // Returns the positions of the path that holds this ticket. The tickets are the numbers below the
 // total, and each path holds as many as its weight.
 pub fn Counts.path_for(self, take ticket: Nat) -> List<Int> {
+  proved require ticket.value() < qualifying_weight(@course.rules)
+  claim qualifies(@course.rules, result)
+  claim result == holder(@course.rules, (old ticket).value())
+
+  spec rules = @course.rules
   var state = @course.start() else panic("a course that was counted has a start")
   var path: List<Int> = [state.position]
-  for time in 0..@course.rules.length {
-    (state, ticket) = choose_step(@course, time, state, @layers[time + 1], ticket)
+  proof state_matches_path(@course, [rules.start])
+  while path.size <= @course.rules.length {
+    invariant @lists(path, state) and ticket.value() < weight_after(rules, path)
+    invariant finish(rules, path, rules.steps, ticket.value())
+      == holder(rules, (old ticket).value())
+
+    (state, ticket) = @choose_step(path, state, ticket)
     path.push(state.position)
   }
 
@@ -105,15 +117,24 @@ pub fn Counts.path_for(self, take ticket: Nat) -> List<Int> {
 
 // The steps divide a state's tickets among them, each taking its weight times the completions that
 // it leads to. Returns the state after the step that has this ticket, and a ticket for that state.
-fn choose_step(
-  course: Course,
-  time: Int,
-  state: State,
-  later: Layer,
-  take ticket: Nat,
-) -> (State, Nat) {
-  for step in course.rules.steps {
-    next = course.advance(time, state, step) else continue
+fn Counts.choose_step(self, path: [Int], state: State, take ticket: Nat) -> (State, Nat) {
+  spec rules = @course.rules
+  spec chosen = finish(rules, path, rules.steps, (old ticket).value())
+  spec longer = path + [result.0.position]
+
+  proved require @lists(path, state) and path.size <= @course.rules.length
+  proved require ticket.value() < weight_after(@course.rules, path)
+  claim @lists(longer, result.0) and result.1.value() < weight_after(rules, longer)
+  claim finish(rules, longer, rules.steps, result.1.value()) == chosen
+
+  later = @layers[path.size]
+  for at, step in @course.rules.steps {
+    invariant ticket.value() < weight_through(rules, path, rules.steps[at..])
+    invariant finish(rules, path, rules.steps[at..], ticket.value()) == chosen
+
+    proof share_is_weight(self, path, state, step)
+    prove rules.steps[at..][1..] == rules.steps[at + 1..]
+    next = @course.advance(path.size - 1, state, step) else continue
     weight = step.big_weight()
     if ticket.checked_sub(later[next].mul(weight)) is some(rest) {
       ticket = rest
@@ -125,5 +146,6 @@ fn choose_step(
     return (next, division.quotient)
   }
 
+  prove false
   panic("a ticket is below its state's count")
 }

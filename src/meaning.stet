@@ -109,6 +109,17 @@ pub spec fn lead_changes(path: [Int]) -> Int {
   lead_changes(before) + if leader(before) != 0 and leader(path) != leader(before) { 1 } else { 0 }
 }
 
+// The product of a path's step weights.
+pub spec fn path_weight(rules: Rules, path: [Int]) -> Int {
+  if path.size <= 1 { return 1 }
+  size_weight(rules.steps, path[1] - path[0]) * path_weight(rules, path[1..])
+}
+
+// The weight of a step of this size, which may be listed more than once.
+pub spec fn size_weight(steps: [Step], size: Int) -> Int {
+  steps.sum(step => if step.size == size { step.weight } else { 0 })
+}
+
 // The total weight of the paths that qualify.
 pub spec fn qualifying_weight(rules: Rules) -> Int { weight_after(rules, [rules.start]) }
 

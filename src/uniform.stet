@@ -6,6 +6,7 @@ import random { Rng }
 // Returns a number below `bound`, each equally likely.
 pub fn below(bound: Nat, edit rng: Rng) -> Nat {
   require not bound.is_zero()
+  claim result.value() < bound.value()
 
   // Taking a remainder would favor small numbers, so a number that's too large is thrown away. At
   // most half of them are.
