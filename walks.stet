@@ -3,6 +3,8 @@
 
 pub module
 
+must only panic explicitly
+
 import big { Nat }
 import random { Rng }
 

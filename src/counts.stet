@@ -77,6 +77,7 @@ fn count_layer(course: Course, time: Int, states: [State], later: Layer) -> Laye
 
 fn completions(course: Course, time: Int, state: State, later: Layer) -> Nat {
   require 0 <= time < course.rules.length
+  proved require has_successors(course, time, state, later)
   claim result.value() == course.rules.steps.sum(step => share(course, time, state, later, step))
 
   var total = Nat.zero()

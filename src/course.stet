@@ -112,6 +112,8 @@ fn Course.arrive(self, time: Int, before: State, position: i128) -> State? {
 }
 
 fn value_at(limit: Limit, time: Int) -> Int? {
+  proved require if limit is :moving(values) { 0 <= time < values.size }
+
   match limit {
     :unlimited => none
     :fixed(value) => value

@@ -94,6 +94,7 @@ fn Limit.validate(self, length: Int) fails BadRules {
 
 // Returns the total weight of all walks of this length, whether or not they qualify.
 pub fn unconstrained_weight(rules: Rules) -> Nat {
+  proved require is_valid(rules)
   claim result.value() == overall_weight(rules)
 
   var each_step = Nat.zero()
@@ -106,4 +107,8 @@ pub fn unconstrained_weight(rules: Rules) -> Nat {
   each_step.pow(rules.length)
 }
 
-internal fn Step.big_weight(self) -> Nat { Nat.from_u64(u64(@weight)) }
+internal fn Step.big_weight(self) -> Nat {
+  require @weight >= 0
+
+  Nat.from_u64(u64(@weight))
+}
