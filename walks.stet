@@ -14,6 +14,7 @@ import ./src/course { Course }
 import ./src/meaning {
   can_last, dies_out_at, is_valid, overall_weight, qualifies, qualifying_weight,
 }
+import ./src/proofs/bounds { weight_is_bounded }
 import ./src/reach
 import ./src/rules as request
 import ./src/tickets { holder, some_path_has_a_ticket }
@@ -67,10 +68,11 @@ pub fn Sampler.total_weight(self) -> Nat {
 // Returns the chance that an unconstrained walk, with the same start, steps and length, would have
 // qualified.
 pub fn Sampler.chance(self) -> Chance {
-  claim result.denominator.value() > 0
+  claim 0 < result.numerator.value() <= result.denominator.value()
   claim result.numerator.value() * overall_weight(@rules())
     == result.denominator.value() * qualifying_weight(@rules())
 
+  proof weight_is_bounded(@rules(), [@rules().start])
   chance.of(@total_weight(), request.unconstrained_weight(@counts.course.rules))
 }
 
