@@ -4,7 +4,7 @@ part proofs/counts
 
 import big { Nat }
 
-import ./course { Course, State, advance_follows_path, prefix_survives, state_matches_path }
+import ./course { Course, State, advance_follows_path, state_matches_path }
 import ./meaning {
   can_last, dies_out_at, extended, qualifies, qualifying_weight, survives, weight_after,
   weight_through,
@@ -33,6 +33,7 @@ pub fn Counts.new(take course: Course) -> Counts fails DiedOut {
   var layers = List.filled(length + 1, Layer())
   layers[length] = last_layer(reachable[length])
   for time in reverse 0..length {
+    // The layers from `time` on are done.
     invariant are_counted(course, layers, time)
     invariant every state in reachable[time] { layers[time].has(state) }
 
@@ -48,7 +49,6 @@ pub fn Counts.total(self) -> Nat {
   claim result.value() == qualifying_weight(@course.rules)
 
   start = @course.start() else panic("a course that was counted has a start")
-  proof state_matches_path(@course, [@course.rules.start])
   proof count_is_weight(self, [@course.rules.start], start)
   @layers[0][start]
 }
@@ -103,9 +103,10 @@ pub fn Counts.path_for(self, take ticket: Nat) -> List<Int> {
   spec rules = @course.rules
   var state = @course.start() else panic("a course that was counted has a start")
   var path: List<Int> = [state.position]
-  proof state_matches_path(@course, [rules.start])
   while path.size <= @course.rules.length {
     invariant @lists(path, state) and ticket.value() < weight_after(rules, path)
+
+    // What's left of the ticket still leads to the same path.
     invariant finish(rules, path, rules.steps, ticket.value())
       == holder(rules, (old ticket).value())
 

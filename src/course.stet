@@ -42,7 +42,6 @@ pub fn Course.new(take rules: Rules) -> Course fails BadRules {
   })
 
   for at, checkpoint in rules.checkpoints {
-    invariant windows.size == rules.length + 1
     invariant every time, window in windows {
       every position: Int {
         window.has(position)

@@ -3,7 +3,7 @@
 part proofs/reach
 
 import ./course { Course, State, advance_follows_path, prefix_survives, state_matches_path }
-import ./meaning { Walk, can_last, dies_out_at, extended, is_step, survives }
+import ./meaning { Walk, can_last, dies_out_at, extended, survives }
 import ./rules { Rules }
 
 // No path meets the rules. Every walk has broken one by the time that it has taken `step` steps,
@@ -30,11 +30,12 @@ pub fn reachable_states(course: Course) -> List<List<State>> fails DiedOut {
   var layers: List<List<State>> = [[start]]
   for time in 0..course.rules.length {
     invariant layers.size == time + 1 and are_reachable(course, layers)
+
+    // This is why the step that's named is the first.
     invariant every done in 0..=time { can_last(course.rules, done) }
 
     next = successors(course, time, layers[time])
     layers.push(next)
-    prove are_reachable(course, layers)
     proof last_layer_decides(course, layers)
     if layers[time + 1].is_empty() { fail DiedOut { step: time + 1 } }
   }

@@ -21,9 +21,5 @@ proof fn share_is_bounded(rules: Rules, path: [Int], steps: [Step]) {
     <= steps.sum(step => step.weight)
       * big.power(rules.steps.sum(step => step.weight), rules.length - path.size)
 
-  if steps.size > 0 {
-    weight_is_bounded(rules, extended(path, steps[0]))
-    share_is_bounded(rules, path, steps[1..])
-    prove steps.sum(step => step.weight) == steps[0].weight + steps[1..].sum(step => step.weight)
-  }
+  if steps.size > 0 { share_is_bounded(rules, path, steps[1..]) }
 }

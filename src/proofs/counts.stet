@@ -49,12 +49,8 @@ proof fn dead_path_has_no_weight(rules: Rules, path: [Int]) {
   if path.size <= rules.length {
     prove every step in rules.steps { weight_after(rules, extended(path, step)) == 0 } by {
       longer = extended(path, step)
-      prove longer[..path.size] == path
-      if survives(rules, longer) { prefix_survives(rules, longer) }
       dead_path_has_no_weight(rules, longer)
     }
-
-    weight_through_is_sum(rules, path, rules.steps)
   }
 }
 
@@ -103,7 +99,6 @@ proof fn share_is_weight(counts: Counts, path: [Int], state: State, step: Step) 
 
   course = counts.course
   time = path.size - 1
-  prove is_counted(course, time, counts.layers[time], counts.layers[time + 1])
   prove has_successors(course, time, state, counts.layers[time + 1])
   if step.weight > 0 {
     advance_follows_path(course, path, state, step)

@@ -24,7 +24,6 @@ proof fn has_room(rules: Rules, path: [Int], step: Step) {
   if path.size > 1 {
     before = path[..path.size - 1]
     size = path[path.size - 1] - path[path.size - 2]
-    prove is_step(rules, size)
     if rules.steps.first_where(each => each.size == size and each.weight > 0) is some(last) {
       has_room(rules, before, step)
       has_room(rules, before, last)
@@ -40,7 +39,6 @@ proof fn between_ends(from: Int, count: Int, one: Int, other: Int) {
     fits_int(from + (count + 1) * other)
   claim fits_int(from + one) and fits_int(from + one + count * other)
 
-  prove if one >= 0 { count * one >= 0 } else { count * one <= 0 }
   prove if one >= other { count * one >= count * other } else { count * one <= count * other }
 }
 
@@ -61,15 +59,9 @@ pub proof fn state_matches_path(course: Course, path: [Int]) {
   rules = course.rules
   time = path.size - 1
   walk_fits(rules, path)
-  prove course.windows[time].has(path[time]) == allows(rules, time, path[time])
   if time > 0 {
     before = path[..time]
-    prove is_walk(rules, before)
     state_matches_path(course, before)
-    if survives(rules, path) { prefix_survives(rules, path) }
-    prove path == before + [path[time]]
-  } else {
-    prove leader(path[..0]) == 0 and lead_changes(path) == 0
   }
 }
 
@@ -91,10 +83,6 @@ pub proof fn advance_follows_path(course: Course, path: [Int], state: State, ste
   }
 
   longer = extended(path, step)
-  prove is_step(course.rules, step.size)
-  prove longer[..path.size] == path
-  prove is_walk(course.rules, longer)
   walk_fits(course.rules, longer)
   state_matches_path(course, path)
-  state_matches_path(course, longer)
 }

@@ -69,16 +69,7 @@ proof fn survivor_is_listed(course: Course, layers: [List<State>], path: [Int]) 
   time = path.size - 1
   if time > 0 {
     before = path[..time]
-    prefix_survives(course.rules, path)
     survivor_is_listed(course, layers, before)
-    size = path[time] - path[time - 1]
-    prove is_step(course.rules, size)
-    if course.rules.steps.first_where(each => each.size == size and each.weight > 0) is some(step)
-        and course.state_after(before) is some(state) {
-      advance_follows_path(course, before, state, step)
-      prove extended(before, step) == path
-      prove are_successors(course, time - 1, layers[time - 1], layers[time])
-    }
   }
 }
 

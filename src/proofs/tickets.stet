@@ -42,22 +42,7 @@ proof fn walk_has_weight(rules: Rules, path: [Int], time: Int) {
   decreases path.size - time
   claim path_weight(rules, path[time..]) > 0
 
-  if time < path.size - 1 {
-    walk_has_weight(rules, path, time + 1)
-    prove path[time..][1..] == path[time + 1..]
-    prove is_step(rules, path[time + 1] - path[time])
-    size_has_weight(rules.steps, path[time + 1] - path[time])
-  }
-}
-
-proof fn size_has_weight(steps: [Step], size: Int) {
-  require have_weights(steps)
-  claim size_weight(steps, size) >= 0
-  claim if any step in steps { step.size == size and step.weight > 0 } {
-    size_weight(steps, size) > 0
-  }
-
-  if steps.size > 0 { size_has_weight(steps[1..], size) }
+  if time < path.size - 1 { walk_has_weight(rules, path, time + 1) }
 }
 
 // The first step's tickets come in runs of its weight, and each run stands for one later ticket.
@@ -78,21 +63,11 @@ proof fn tally_first_step(
       + if finish(rules, extended(path, steps[0]), rules.steps, runs) == goal { rest } else { 0 }
 
   weight = steps[0].weight
-  longer = extended(path, steps[0])
   if rest > 0 {
     tally_first_step(rules, path, steps, goal, runs, rest - 1)
-    ticket = runs * weight + rest - 1
-    within_run(weight, runs, rest - 1, weight_after(rules, longer))
-    prove finish(rules, path, steps, ticket) == finish(rules, longer, rules.steps, runs)
   } else if runs > 0 {
     tally_first_step(rules, path, steps, goal, runs - 1, weight)
-    prove (runs - 1) * weight + weight == runs * weight
   }
-}
-
-proof fn within_run(weight: Int, run: Int, offset: Int, runs: Int) {
-  require 0 <= offset < weight, 0 <= run < runs
-  claim 0 <= run * weight + offset < weight * runs and (run * weight + offset) / weight == run
 }
 
 // The tickets after the first step's share belong to the other steps.
@@ -112,8 +87,6 @@ proof fn tally_other_steps(
 
   if count > 0 {
     tally_other_steps(rules, path, steps, goal, share, count - 1)
-    prove finish(rules, path, steps, share + count - 1)
-      == finish(rules, path, steps[1..], count - 1)
   }
 }
 
@@ -127,13 +100,7 @@ proof fn tally_after(rules: Rules, path: [Int], goal: [Int]) {
   claim tally(rules, path, rules.steps, goal, weight_after(rules, path))
     == if can_become(rules, path, goal) { path_weight(rules, goal[path.size - 1..]) } else { 0 }
 
-  if path.size <= rules.length {
-    tally_through(rules, path, rules.steps, goal)
-    if can_become(rules, path, goal) { prove goal[path.size - 1..][1..] == goal[path.size..] }
-  } else {
-    prove tally(rules, path, rules.steps, goal, 1) == if path == goal { 1 } else { 0 }
-    prove can_become(rules, path, goal) == (qualifies(rules, path) and path == goal)
-  }
+  if path.size <= rules.length { tally_through(rules, path, rules.steps, goal) }
 }
 
 proof fn tally_through(rules: Rules, path: [Int], steps: [Step], goal: [Int]) {
@@ -154,8 +121,6 @@ proof fn tally_through(rules: Rules, path: [Int], steps: [Step], goal: [Int]) {
     weights_are_not_negative(rules, longer, rules.steps)
     weights_are_not_negative(rules, path, steps[1..])
     if step.weight > 0 { tally_first_step(rules, path, steps, goal, later, 0) }
-    prove tally(rules, path, steps, goal, step.weight * later)
-      == step.weight * tally(rules, longer, rules.steps, goal, later)
 
     tally_other_steps(
       rules,
@@ -167,23 +132,5 @@ proof fn tally_through(rules: Rules, path: [Int], steps: [Step], goal: [Int]) {
     )
     tally_after(rules, longer, goal)
     tally_through(rules, path, steps[1..], goal)
-    becomes_by_step(rules, path, step, goal)
-    if can_become(rules, path, goal) {
-      size = goal[path.size] - goal[path.size - 1]
-      prove size_weight(steps, size)
-        == size_weight(steps[1..], size) + if step.size == size { step.weight } else { 0 }
-    }
-  }
-}
-
-proof fn becomes_by_step(rules: Rules, path: [Int], step: Step, goal: [Int]) {
-  require 1 <= path.size <= rules.length
-  claim can_become(rules, extended(path, step), goal)
-    == (can_become(rules, path, goal) and goal[path.size] - goal[path.size - 1] == step.size)
-
-  prove extended(path, step)[..path.size] == path
-
-  if qualifies(rules, goal) {
-    prove goal[..path.size + 1] == goal[..path.size] + [goal[path.size]]
   }
 }
