@@ -12,3 +12,13 @@ SPEC.md leaves these open. Each has the answer that the package gives today.
 3. A path's chance of being drawn is exactly proportional to the product of its step weights. No path that qualifies is left out.
 4. The chance that I'm told is exactly the chance that an unconstrained walk would have qualified.
 5. I'm told that there's no path only when there is none, and the step that's named is the first at which all possibilities have died out.
+
+## Other rules
+- The limits, the peak and any checkpoint at step 0 apply to the start. If it breaks one, the walks die out at step 0.
+- A start that isn't 0 is a lead, so leaving that side is a lead change. So is a step that jumps over 0.
+- A step of weight 0 is never taken. The weights of a size that's listed twice add up.
+- A length of 0 gives the path that's just the start.
+- Checkpoints may come in any order, and several at one step all apply.
+- Limits that cross, and a `:between` whose ends are reversed, aren't bad rules. They're impossible ones, and give `DiedOut`.
+- These are `BadRules`: a length that's negative or too long for a list, a negative weight, no step with any weight, a moving limit of the wrong size, a checkpoint outside the walk, a negative number of lead changes, and a step that would leave the range of an Int if it were taken every time, even where a limit would have stopped it.
+- Tickets go to the steps in the order that they're listed, so the same rules and seed give the same paths.
