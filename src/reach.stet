@@ -48,13 +48,27 @@ fn successors(course: Course, time: Int, states: [State]) -> List<State> {
   claim are_successors(course, time, states, result)
 
   var found = Set<State>()
-  for state in states {
-    for step in course.rules.steps {
-      if course.advance(time, state, step) is some(next) { _ = found.add(next) }
-    }
+  for at, state in states {
+    // The prover can find this by itself, but slowly, and so would each program that imports us.
+    invariant are_successors(course, time, states[..at], found.keys())
+
+    add_successors(course, time, state, edit found)
   }
 
   found.keys()
+}
+
+fn add_successors(course: Course, time: Int, state: State, edit found: Set<State>) {
+  require 0 <= time < course.rules.length
+  claim every next in old found { found.has(next) }
+  claim every next in found { (old found).has(next) or leads_to(course, time, state, next) }
+  claim every step in course.rules.steps {
+    if course.advance(time, state, step) is some(next) { found.has(next) }
+  }
+
+  for step in course.rules.steps {
+    if course.advance(time, state, step) is some(next) { _ = found.add(next) }
+  }
 }
 
 // Whether the layers have just the states that a walk can reach, for as many steps as they cover.
