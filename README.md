@@ -67,7 +67,7 @@ A sampler keeps an exact count for each position that's reachable at each step, 
 | 10,000 steps of 4 sizes, from 0 to 100 | 3.5 s | 2.2 GB | 35 ms |
 
 ## What's proved
-These hold for all rules, in every call that doesn't run out of memory. src/meaning.stet defines their terms.
+These hold for all rules, in every call that doesn't panic or run out of memory. src/meaning.stet defines their terms.
 - Every path that's returned has the right start and length, uses only your steps, and meets every limit, checkpoint, end, number of lead changes and peak.
 - Each path that qualifies holds exactly as many tickets as its weight, and no other path holds any. So a uniform ticket gives an exact draw.
 - `total_weight()` is what you'd get by listing every walk. `chance()` is that over the weight of all walks, and is above 0 and at most 1.

@@ -29,6 +29,7 @@ pub fn reachable_states(course: Course) -> List<List<State>> fails DiedOut {
   start = course.start() else fail DiedOut { step: 0 }
   var layers: List<List<State>> = [[start]]
   for time in 0..course.rules.length {
+    // The layers so far have just the states that a walk can reach.
     invariant layers.size == time + 1 and are_reachable(course, layers)
 
     // This is why the step that's named is the first.
