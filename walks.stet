@@ -44,6 +44,10 @@ pub fn Sampler.new(rules: Rules) -> Sampler fails BadRules | DiedOut {
   claim if fails DiedOut(died) { dies_out_at(rules, died.step) }
   claim if succeeds { result.rules() == rules }
 
+  // Any rules get an answer. The recursion is big's, which multiplies and divides by halves.
+  claim never panics except ["deep recursion"]
+  claim terminates
+
   counts = Counts(Course(rules))
   proof some_path_has_a_ticket(rules)
   Sampler { counts }
@@ -53,6 +57,7 @@ pub fn Sampler.new(rules: Rules) -> Sampler fails BadRules | DiedOut {
 // to the product of its step weights.
 pub fn Sampler.draw(self, edit rng: Rng) -> List<Int> {
   claim qualifies(@rules(), result)
+  claim never panics except ["deep recursion"]
 
   @counts.path_for(uniform.below(@total_weight(), edit rng))
 }
@@ -61,6 +66,8 @@ pub fn Sampler.draw(self, edit rng: Rng) -> List<Int> {
 // weight is 1, that's the number of paths.
 pub fn Sampler.total_weight(self) -> Nat {
   claim result.value() == qualifying_weight(@rules())
+  claim never panics
+  claim terminates
 
   @counts.total()
 }
@@ -84,6 +91,9 @@ pub fn Sampler.path_for(self, ticket: Nat) -> List<Int>? {
   claim if result is some(path) {
     qualifies(@rules(), path) and path == holder(@rules(), ticket.value())
   }
+
+  claim never panics except ["deep recursion"]
+  claim terminates
 
   if ticket.compare(@total_weight()) >= 0 { return none }
   @counts.path_for(copy ticket)
