@@ -75,9 +75,10 @@ pub fn Sampler.total_weight(self) -> Nat {
 // Returns the chance that an unconstrained walk, with the same start, steps and length, would have
 // qualified.
 pub fn Sampler.chance(self) -> Chance {
-  claim 0 < result.numerator.value() <= result.denominator.value()
   claim result.numerator.value() * overall_weight(@rules())
     == result.denominator.value() * qualifying_weight(@rules())
+  claim never panics except [chance.gcd_is_wrong, "deep recursion"]
+  claim terminates
 
   proof weight_is_bounded(@rules(), [@rules().start])
   chance.of(@total_weight(), request.unconstrained_weight(@counts.course.rules))

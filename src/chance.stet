@@ -4,6 +4,7 @@ import big { Nat }
 
 // A probability, as a fraction in lowest terms.
 pub type Chance { pub readonly numerator: Nat, pub readonly denominator: Nat }
+  claim 0 < @numerator.value() <= @denominator.value()
 
 Chance is Equal
 
@@ -19,8 +20,11 @@ pub fn Chance.to_float(self) -> F64 {
 
 // Returns `part` out of `whole`.
 pub fn of(part: Nat, whole: Nat) -> Chance {
+  proved require 0 < part.value() <= whole.value()
   claim result.numerator.value() * whole.value() == result.denominator.value() * part.value()
-  claim if whole.value() > 0 { result.denominator.value() > 0 }
+
+  // So it's in lowest terms if big's gcd is right, which is tested but not proved.
+  claim result.denominator.value() * part.gcd(whole).value() == whole.value()
 
   common = part.gcd(whole)
   Chance { numerator: divide_exactly(part, common), denominator: divide_exactly(whole, common) }
@@ -29,7 +33,15 @@ pub fn of(part: Nat, whole: Nat) -> Chance {
 fn divide_exactly(number: Nat, divisor: Nat) -> Nat {
   claim divisor.value() > 0 and result.value() * divisor.value() == number.value()
 
-  division = number.div_rem(divisor) else panic("a chance isn't out of 0")
-  if not division.remainder.is_zero() { panic("a common divisor leaves no remainder") }
+  division = number.div_rem(divisor) else gcd_is_wrong(number, divisor)
+  if not division.remainder.is_zero() { gcd_is_wrong(number, divisor) }
   division.quotient
+}
+
+// This is the one panic that `Sampler.chance` allows. Euclid's algorithm could be proved not to
+// need it, but takes ten times as long as big's gcd.
+fn gcd_is_wrong(number: Nat, divisor: Nat) -> never {
+  proved require divisor.value() == 0 or number.value() % divisor.value() != 0
+
+  panic("a common divisor leaves no remainder")
 }
