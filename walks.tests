@@ -4,6 +4,11 @@ fn coin(length: Int) -> Rules {
   Rules { steps: [Step { size: -1 }, Step { size: 1 }], length }
 }
 
+fn stock_level(length: Int) -> Rules {
+  steps: List<Step> = [Step { size: -1, weight: 3 }, Step { size: 2, weight: 1 }]
+  Rules { steps, length, start: 3, lower: :fixed(0) }
+}
+
 fn total_of(rules: Rules) -> Text { "{Sampler(rules).total_weight()}" }
 fn chance_of(rules: Rules) -> Text { "{Sampler(rules).chance()}" }
 
@@ -75,12 +80,49 @@ test "paths are drawn in proportion to their weights" {
   for (path, weight) in weights { expect (drawn[path] - 1000 * weight).abs() <= 250 }
 }
 
+// Any order of the same steps has the same weight, so each step is as likely to go up as any other.
+// The total weight has about 700 bits, whose highest decide the first steps and lowest the last.
+test "every step of a long walk is drawn with its exact chance" {
+  steps: List<Step> = [Step { size: 0, weight: 2 }, Step { size: 1, weight: 3 }]
+  sampler = Sampler(Rules { steps, length: 320, end: :exactly(80) })
+  var rng = random.new(4), rises = List.filled(320, 0)
+  for _ in 0..800 {
+    path = sampler.draw(edit rng)
+    for time, edit count in rises { count += path[time + 1] - path[time] }
+  }
+
+  // The margin is about four and a half standard deviations.
+  expect rises.all(count => (count - 800 / 4).abs() <= 55)
+}
+
 test "a seed repeats its paths" (seed: u64) {
   sampler = Sampler(coin(80))
   var one = random.new(seed), other = random.new(seed)
   first = sampler.draw(edit one)
   expect first == sampler.draw(edit other)
   expect first != sampler.draw(edit one)
+}
+
+test "the README's example gives what it says" {
+  sampler = Sampler(Rules {
+    ..stock_level(12),
+    checkpoints: [Checkpoint { step: 6, target: :exactly(0) }],
+    end: :at_least(3),
+  })
+
+  var rng = random.new(1)
+  expect sampler.draw(edit rng) == [3, 2, 1, 3, 2, 1, 0, 2, 4, 3, 5, 4, 3]
+  expect "{sampler.chance()}" == "84807/4194304"
+}
+
+// These were worked out separately, in Python.
+test "a seed keeps its paths from one version to the next, even in a long walk" {
+  sampler = Sampler(Rules { ..stock_level(365), upper: :fixed(20) })
+  var rng = random.new(1)
+  first = sampler.draw(edit rng)
+  second = sampler.draw(edit rng)
+  expect first.chunks(30).map(month => month[0]) == [3, 9, 6, 9, 3, 9, 15, 3, 6, 6, 12, 6, 3]
+  expect first.sum() == 2703 and second.sum() == 2913
 }
 
 // Lists the paths of rules whose weights are all 1.

@@ -27,3 +27,22 @@ test "the high and the low bits are uniform, on either side of a word's edge" {
 
   expect is_even_split(high) and is_even_split(low)
 }
+
+test "every bit of a large number is set half of the time" {
+  shift = each(64, 191, 192, 193, 1000)
+  bound = Nat.from_u64(3).shl(shift)
+  var rng = random.new(4), tallies = List.filled(shift, 0)
+  for _ in 0..2000 {
+    number = below(bound, edit rng)
+    for bit, edit tally in tallies { tally += Int(number.has_bit(bit)) }
+  }
+
+  expect is_even_split(tallies)
+}
+
+test "no word is used twice, in one number or in two" {
+  bound = Nat.from_u64(3).shl(64 * 500)
+  var rng = random.new(5), words = Set<u64>()
+  for _ in 0..20 { words.extend(below(bound, edit rng).low_limbs(500)) }
+  expect words.size == 20 * 500
+}
