@@ -14,6 +14,7 @@ import ./src/course { Course }
 import ./src/meaning {
   can_last, dies_out_at, is_valid, overall_weight, qualifies, qualifying_weight,
 }
+import ./src/picks { Pick, is_picked }
 import ./src/proofs/bounds { weight_is_bounded }
 import ./src/reach
 import ./src/rules as request
@@ -57,6 +58,13 @@ pub fn Sampler.new(rules: Rules) -> Sampler fails BadRules | DiedOut {
 // to the product of its step weights.
 pub fn Sampler.draw(self, edit rng: Rng) -> List<Int> {
   claim qualifies(@rules(), result)
+
+  // The path holds the ticket that the generator's words pick, from among all the tickets.
+  claim any ticket: Pick {
+    is_picked(qualifying_weight(@rules()), old rng, rng, ticket)
+      and result == holder(@rules(), ticket.number)
+  }
+
   claim never panics except ["deep recursion"]
 
   @counts.path_for(uniform.below(@total_weight(), edit rng))
