@@ -1,4 +1,7 @@
-// Which number a generator's words pick below a bound. None of this is compiled.
+// Which number a generator's words pick below a bound, and why that's fair. None of this is
+// compiled.
+
+part proofs/picks
 
 import big
 import random { Rng }
@@ -49,4 +52,43 @@ pub spec fn after_words(rng: Rng, count: Int) -> Rng {
   var last = after_words(rng, count - 1)
   _ = last.next()
   last
+}
+
+// Of all the ways that a try's words can fall, each number below the bound comes from equally many,
+// and at least half give such a number. So if the words are uniform and independent, so is a pick.
+pub proof fn tries_are_fair(bound: Int, number: Int) {
+  require 0 <= number < bound
+
+  spec size = words_per_try(bound)
+  spec share = big.power(2, 64 * size - big.bit_size(bound))
+
+  claim range_list(0, ways(size)).count(way => number_from(bound, nth_way(size, way)) == number)
+    == share
+  claim ways(size) <= 2 * bound * share
+
+  bits = big.bit_size(bound)
+  big.bit_size_upper_bound(bound)
+  big.bit_size_lower_bound(bound)
+  big.exponents_add(2, 64 * size - bits, bits)
+  prove ways(size) == share * big.power(2, bits)
+  tally_is_count(bound, number, ways(size))
+  tally_by_runs(big.power(2, bits), number, share, 0)
+}
+
+// How many ways this many words can fall.
+spec fn ways(size: Int) -> Int { big.power(2, 64 * size) }
+
+// One of those ways, whose words are the digits of `index`.
+spec fn nth_way(size: Int, index: Int) -> [u64] {
+  if size <= 0 or index < 0 { return [] }
+  [u64(index % (1 << 64))] + nth_way(size - 1, index / (1 << 64))
+}
+
+// `nth_way` lists every list of words, and lists it once.
+pub proof fn each_way_is_listed_once(drawn: [u64], index: Int) {
+  claim (0 <= index < ways(drawn.size) and nth_way(drawn.size, index) == drawn)
+    == (index == big.limbs_value(drawn))
+
+  way_is_listed(drawn)
+  if 0 <= index < ways(drawn.size) { way_has_its_index(drawn.size, index) }
 }
