@@ -12,7 +12,7 @@ import ./src/chance
 import ./src/counts { Counts }
 import ./src/course { Course }
 import ./src/meaning {
-  can_last, dies_out_at, is_valid, overall_weight, qualifies, qualifying_weight,
+  can_last, dies_out_at, has_fault, is_valid, overall_weight, qualifies, qualifying_weight,
 }
 import ./src/picks { Pick, is_picked }
 import ./src/proofs/bounds { weight_is_bounded }
@@ -42,6 +42,7 @@ pub spec fn Sampler.rules(self) -> Rules { @counts.course.rules }
 pub fn Sampler.new(rules: Rules) -> Sampler fails BadRules | DiedOut {
   claim (fails BadRules) == not is_valid(rules)
   claim succeeds == (is_valid(rules) and can_last(rules, rules.length))
+  claim if fails BadRules(fault) { has_fault(rules, fault) }
   claim if fails DiedOut(died) { dies_out_at(rules, died.step) }
   claim if succeeds { result.rules() == rules }
 

@@ -3,8 +3,8 @@
 part proofs/course
 
 import ./meaning {
-  allows, extended, fits_int, hits, is_step, is_valid, is_walk, is_within_limits, lead_changes,
-  leader, survives,
+  allows, extended, fits_int, has_fault, hits, is_step, is_valid, is_walk, is_within_limits,
+  lead_changes, leader, survives,
 }
 import ./rules { BadRules, Limit, Rules, Step, Target }
 
@@ -32,6 +32,7 @@ pub type Course { pub readonly rules: Rules, windows: List<Window> }
 
 pub fn Course.new(take rules: Rules) -> Course fails BadRules {
   claim succeeds == is_valid(old rules)
+  claim if fails BadRules(fault) { has_fault(old rules, fault) }
   claim if succeeds { result.rules == old rules }
 
   rules.validate()

@@ -3,7 +3,7 @@
 
 import big
 
-import ./rules { Limit, Rules, Step, Target }
+import ./rules { BadRules, Limit, Rules, Step, Target }
 
 // Whether the rules make sense, though they may be impossible to meet.
 pub spec fn is_valid(rules: Rules) -> Bool {
@@ -17,6 +17,27 @@ pub spec fn is_valid(rules: Rules) -> Bool {
     and (if rules.upper is :moving(values) { values.size == rules.length + 1 })
     and (every checkpoint in rules.checkpoints { 0 <= checkpoint.step <= rules.length })
     and (if rules.lead_changes is some(count) { count >= 0 })
+}
+
+// Whether the rules really have this fault. They may have others too.
+pub spec fn has_fault(rules: Rules, fault: BadRules) -> Bool {
+  match fault {
+    :bad_length(length) => length == rules.length and not 0 <= length < Size.max_items()
+    :no_steps => every step in rules.steps { step.weight <= 0 }
+    :negative_weight(step) => rules.steps.has(step) and step.weight < 0
+    :position_overflow(step) => rules.steps.has(step)
+      and step.weight > 0
+      and not fits_int(rules.start + rules.length * step.size)
+    :wrong_limit_size(size) =>
+      size != rules.length + 1 and (has_size(rules.lower, size) or has_size(rules.upper, size))
+    :checkpoint_outside_walk(step) => not 0 <= step <= rules.length
+      and any checkpoint in rules.checkpoints { checkpoint.step == step }
+    :negative_lead_changes(count) => rules.lead_changes == some(count) and count < 0
+  }
+}
+
+spec fn has_size(limit: Limit, size: Int) -> Bool {
+  limit is :moving(values) and values.size == size
 }
 
 pub spec fn fits_int(number: Int) -> Bool { Int.min_value() <= number <= Int.max_value() }

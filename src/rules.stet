@@ -2,7 +2,7 @@
 
 import big { Nat }
 
-import ./meaning { is_valid, overall_weight }
+import ./meaning { has_fault, is_valid, overall_weight }
 
 // A move that a walk may make. An unconstrained walk makes it with a chance of its weight over the
 // total of the weights, so a step of weight 0 is never taken.
@@ -64,6 +64,7 @@ BadRules is Shown {
 
 internal fn Rules.validate(self) fails BadRules {
   claim succeeds == is_valid(self)
+  claim if fails BadRules(fault) { has_fault(self, fault) }
 
   // A path's positions have to fit in a list.
   if not 0 <= @length < Size.max_items() { fail :bad_length(@length) }

@@ -55,8 +55,11 @@ test "each refusal says what's wrong" {
   expect "{BadRules.bad_length(-1)}" == "a walk can't have -1 steps"
   expect "{BadRules.no_steps}" == "no step has a weight above 0"
   expect "{BadRules.negative_weight(step)}" == "the step of size 7 has a negative weight"
-  expect "{BadRules.position_overflow(step)}".starts_with("steps of size 7 could")
-  expect "{BadRules.wrong_limit_size(2)}".starts_with("a moving limit has 2 values")
-  expect "{BadRules.checkpoint_outside_walk(9)}".starts_with("a checkpoint is at step 9")
+  expect "{BadRules.position_overflow(step)}"
+    == "steps of size 7 could take a position out of an Int"
+  expect "{BadRules.wrong_limit_size(2)}"
+    == "a moving limit has 2 values, but needs one for the start and one for each step"
+  expect "{BadRules.checkpoint_outside_walk(9)}"
+    == "a checkpoint is at step 9, which the walk doesn't have"
   expect "{BadRules.negative_lead_changes(-1)}" == "the lead can't change -1 times"
 }
