@@ -57,7 +57,7 @@ A path is a list of `length + 1` positions: the start, which is step 0, and then
 `draw` picks a ticket with your generator. A generator has only so many states, so in a long walk its seeds can't reach every path, and it's no good for secrets. If either matters, give `path_for` a uniform ticket of your own.
 
 ## Cost
-A sampler keeps an exact count for each position that's reachable at each step, and the counts get longer with the walk. So between limits, memory grows with the square of the length, and without them with the cube. `lead_changes: n` multiplies it by up to 2(n + 1), and `peak` by up to 2. The package sets no limit, so bound any rules that come from strangers. These were measured on one core:
+A sampler keeps an exact count for each position that's reachable at each step, and the counts get longer with the walk. So between limits, memory grows with the square of the length, and without them with the cube. `lead_changes: n` multiplies it by up to 2n + 3, and `peak` by up to 2. The package sets no limit, so bound any rules that come from strangers. These were measured on one core:
 
 | Walk | To count | Memory | To draw |
 |-|-:|-:|-:|

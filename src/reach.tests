@@ -46,3 +46,23 @@ test "a step of weight 0 keeps no walk alive" {
   steps: List<Step> = [Step { size: -1 }, Step { size: 1, weight: 0 }]
   expect positions(Rules { steps, length: 9, start: 2, lower: :fixed(0) }) fails DiedOut { step: 3 }
 }
+
+// A sampler keeps a count for each state, so this is what the README's costs rest on.
+fn most_states_at_a_position(rules: Rules) -> Int? {
+  var tallies = Map<(Int, Int), Int>()
+  for time, states in reachable_states(Course(rules)) {
+    for state in states { tallies.increment((time, state.position)) }
+  }
+
+  tallies.values().max()
+}
+
+test "only a peak or lead changes multiply the states" {
+  free = Rules { steps: [Step { size: -1 }, Step { size: 0 }, Step { size: 1 }], length: 30 }
+  expect most_states_at_a_position(free) == 1
+  expect most_states_at_a_position(Rules { ..free, peak: 3 }) == 2
+
+  // At 0, either side may have led after each number of changes, or neither has led yet.
+  changes = each(0, 1, 4)
+  expect most_states_at_a_position(Rules { ..free, lead_changes: changes }) == 2 * changes + 3
+}
