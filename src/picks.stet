@@ -70,7 +70,6 @@ pub proof fn tries_are_fair(bound: Int, number: Int) {
   big.bit_size_upper_bound(bound)
   big.bit_size_lower_bound(bound)
   big.exponents_add(2, 64 * size - bits, bits)
-  prove ways(size) == share * big.power(2, bits)
   tally_is_count(bound, number, ways(size))
   tally_by_runs(big.power(2, bits), number, share, 0)
 }
@@ -90,5 +89,7 @@ pub proof fn each_way_is_listed_once(drawn: [u64], index: Int) {
     == (index == big.limbs_value(drawn))
 
   way_is_listed(drawn)
+
+  // No other index gives these words, since the words determine it.
   if 0 <= index < ways(drawn.size) { way_has_its_index(drawn.size, index) }
 }

@@ -7,7 +7,6 @@ proof fn one_more_word(size: Int) {
   claim ways(size) == (1 << 64) * ways(size - 1)
 
   big.exponents_add(2, 64, 64 * (size - 1))
-  big.power_of_two_is_shift(64)
 }
 
 proof fn way_has_its_index(size: Int, index: Int) {
@@ -18,7 +17,6 @@ proof fn way_has_its_index(size: Int, index: Int) {
   if size > 0 {
     one_more_word(size)
     way_has_its_index(size - 1, index / (1 << 64))
-    prove nth_way(size, index)[1..] == nth_way(size - 1, index / (1 << 64))
   }
 }
 
@@ -30,7 +28,6 @@ proof fn way_is_listed(drawn: [u64]) {
   if drawn.size > 0 {
     one_more_word(drawn.size)
     way_is_listed(drawn[1..])
-    big.division_is_unique(big.limbs_value(drawn), 1 << 64, big.limbs_value(drawn[1..]), drawn[0])
   }
 }
 
@@ -63,7 +60,6 @@ proof fn tally_by_runs(divisor: Int, remainder: Int, runs: Int, rest: Int) {
 
   if rest > 0 {
     tally_by_runs(divisor, remainder, runs, rest - 1)
-    big.division_is_unique(runs * divisor + rest - 1, divisor, runs, rest - 1)
   } else if runs > 0 {
     tally_by_runs(divisor, remainder, runs - 1, divisor)
   }
