@@ -12,6 +12,7 @@ SPEC.md leaves these open. Each has the answer that the package gives today.
 3. A path's chance of being drawn is exactly proportional to the product of its step weights. No path that qualifies is left out.
 4. The chance that I'm told is exactly the chance that an unconstrained walk would have qualified.
 5. I'm told that there's no path only when there is none, and the step that's named is the first at which all possibilities have died out.
+6. Any rules get an answer, as long as their counts fit in memory: paths, `DiedOut`, or a `BadRules` that names a fault which they really have. They never get a panic.
 
 ## Other rules
 - The limits, the peak and any checkpoint at step 0 apply to the start. If it breaks one, the walks die out at step 0.

@@ -67,11 +67,21 @@ A sampler keeps an exact count for each position that's reachable at each step, 
 | 10,000 steps of 4 sizes, from 0 to 100 | 3.5 s | 2.2 GB | 35 ms |
 
 ## What's proved
-These hold for all rules, in every call that doesn't panic or run out of memory. src/meaning.stet defines their terms.
+These hold for all rules, as long as memory and the stack don't run out. src/meaning.stet defines their terms.
 - Every path that's returned has the right start and length, uses only your steps, and meets every limit, checkpoint, end, number of lead changes and peak.
 - Each path that qualifies holds exactly as many tickets as its weight, and no other path holds any. So a uniform ticket gives an exact draw.
+- `draw` makes numbers from your generator's next words, takes the first that's below `total_weight()` as its ticket, and returns that ticket's path. Each ticket comes from equally many lists of words, and the generator is left just after the words that were used. So if the words are uniform and independent, every draw is exact, however long the walk. src/picks.stet has the details.
 - `total_weight()` is what you'd get by listing every walk. `chance()` is that over the weight of all walks, and is above 0 and at most 1.
-- A sampler is made whenever the rules make sense and some path meets them. Rules that make sense fail only with `DiedOut`, whose step is the first that no walk survives.
+- A sampler is made whenever the rules make sense and some path meets them. Other rules that make sense fail with `DiedOut`, whose step is the first that no walk survives. The rest fail with a `BadRules` that names a fault which they really have.
+- `Sampler(rules)`, `total_weight()` and `path_for` always finish, and never panic. `draw` never panics. `chance()` always finishes, and panics only if `big`'s `gcd` is wrong.
 - No index, sum or conversion in the package goes out of range.
 
-That `draw` picks its ticket uniformly is only tested, by sampling. So are `to_float()`, the messages, which `BadRules` case you get, and that a chance is in lowest terms. That reducing a chance leaves no remainder is checked on every call. The tests also compare the package with a model that lists every walk, and with known formulas.
+### Where the proofs stop
+They assume the claims of Stet's `big`, `random` and std, which are proved separately.
+- **The generator.** Nothing proves that its words are random enough. Nor is `draw` proved to finish, since it tries until it gets a ticket. With uniform words, each try is proved to succeed at least half of the time. The tests sample every bit of large tickets, and every step of a long walk.
+- **Lowest terms.** A chance is proved to be reduced by `big`'s `gcd`. That this leaves no remainder is checked on every call, and that it leaves no common factor is only tested.
+- **The stack.** The proofs allow for running out of it, because `big` recurses. A walk of 200,000 steps is tested.
+- **Floats and text.** `to_float()` is only tested, including that it doesn't panic. So are the messages, and how a chance prints.
+- **Cost.** How many counts each rule needs is tested. The times and sizes above were only measured.
+
+The tests also compare the package with a model that lists every walk, with known formulas, and with the paths that some seeds have to give.
