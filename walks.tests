@@ -53,6 +53,12 @@ test "bad rules and impossible rules fail differently" {
   expect Sampler(Rules { ..coin(4), end: :exactly(1) }) fails DiedOut { step: 4 }
 }
 
+test "a stock that soon runs out is told so, however long it was asked to last" {
+  steps: List<Step> = [Step { size: -1 }, Step { size: -2 }]
+  length = each(1_000_000_000_000, Size.max_items() - 1)
+  expect Sampler(Rules { steps, length, start: 5, lower: :fixed(0) }) fails DiedOut { step: 6 }
+}
+
 test "with weights of 1, the tickets list the paths in the order of the steps" {
   sampler = Sampler(Rules { ..coin(4), lower: :fixed(0), end: :exactly(0) })
   expect sampler.path_for(Nat.zero()) == [0, 1, 0, 1, 0]
