@@ -156,3 +156,28 @@ test "each path that qualifies holds as many tickets as its weight" (seed: u64) 
     expect sampler.path_for(nat(total)) is none
   }
 }
+
+// No machine has the memory or the time to do something for each step of a walk this long.
+type HugeLength = Int where 1 << 40 <= it < 1 << 48
+
+test "steps that no walk reaches cost nothing, whatever they ask" (seed: u64, length: HugeLength) {
+  var rng = random.new(seed)
+  for _ in 0..10 {
+    // A moving limit would have to be as long as the walk.
+    var rules = small_rules(edit rng)
+    if rules.lower is :moving(_) { rules.lower = :fixed(rng.between(-4, 0)) }
+    if rules.upper is :moving(_) { rules.upper = :fixed(rng.between(0, 5)) }
+
+    // What's owed at the last step would move with it.
+    step = first_empty_step(rules) else continue
+    if step == rules.length { continue }
+
+    rules.length = length
+    rules.checkpoints.push(Checkpoint {
+      step: rng.between(step, length),
+      target: small_target(edit rng),
+    })
+
+    expect Sampler(rules) fails DiedOut { step }
+  }
+}
