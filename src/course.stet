@@ -3,10 +3,10 @@
 part proofs/course
 
 import ./meaning {
-  allows, extended, fits_int, has_fault, hits, is_step, is_valid, is_walk, is_within_limits,
-  lead_changes, leader, survives,
+  allows, extended, fits_int, has_fault, hits, is_step, is_valid, is_walk, lead_changes, leader,
+  survives,
 }
-import ./rules { BadRules, Limit, Rules, Step, Target }
+import ./rules { BadRules, Checkpoint, Limit, Rules, Step, Target }
 
 pub type Sign = Int where -1 <= it <= 1
 
@@ -23,12 +23,10 @@ pub data State {
 // The positions from `low` to `high`. There are none if `low` is the greater.
 data Window { low: Int = Int.min_value(), high: Int = Int.max_value() }
 
-// Valid rules, with everything that they say about each step's position folded into one window.
-pub type Course { pub readonly rules: Rules, windows: List<Window> }
-  claim is_valid(@rules) and @windows.size == @rules.length + 1
-  claim every time, window in @windows {
-    every position: Int { window.has(position) == allows(@rules, time, position) }
-  }
+// Valid rules, with the checkpoints at each step folded into one window. Only a step that has some
+// is listed, since the walks may die out long before their length.
+pub type Course { pub readonly rules: Rules, checkpoints: Map<Int, Window> }
+  claim is_valid(@rules) and are_folded(@rules.checkpoints, @checkpoints)
 
 pub fn Course.new(take rules: Rules) -> Course fails BadRules {
   claim succeeds == is_valid(old rules)
@@ -37,27 +35,14 @@ pub fn Course.new(take rules: Rules) -> Course fails BadRules {
 
   rules.validate()
 
-  var windows = List.filled_by(rules.length + 1, time => Window {
-    low: value_at(rules.lower, time) else Int.min_value(),
-    high: value_at(rules.upper, time) else Int.max_value(),
-  })
-
+  var checkpoints = Map<Int, Window>()
   for at, checkpoint in rules.checkpoints {
-    invariant every time, window in windows {
-      every position: Int {
-        window.has(position)
-          == (is_within_limits(rules, time, position) and every done in rules.checkpoints[..at] {
-            if done.step == time { hits(done.target, position) }
-          })
-      }
-    }
+    invariant are_folded(rules.checkpoints[..at], checkpoints)
 
-    windows[checkpoint.step].narrow(checkpoint.target)
+    checkpoints.get_or_insert(checkpoint.step, Window {}).narrow(checkpoint.target)
   }
 
-  windows[rules.length].narrow(rules.end)
-
-  Course { rules, windows }
+  Course { rules, checkpoints }
 }
 
 // Returns a walk's state before its first step, or none if the start itself breaks a rule.
@@ -87,7 +72,7 @@ fn Course.arrive(self, time: Int, before: State, position: i128) -> State? {
   require 0 <= time <= @rules.length
   claim never panics
 
-  window = @windows[time]
+  window = @window_at(time)
   if not window.low <= position <= window.high { return none }
 
   var state = State { ..before, position: Int(position) }
@@ -109,6 +94,18 @@ fn Course.arrive(self, time: Int, before: State, position: i128) -> State? {
   }
 
   state
+}
+
+// Returns where the limits, the checkpoints and the end let a walk be after `time` steps.
+fn Course.window_at(self, time: Int) -> Window {
+  require 0 <= time <= @rules.length
+  claim every position: Int { result.has(position) == allows(@rules, time, position) }
+
+  var window = @checkpoints.get(time) else Window {}
+  if value_at(@rules.lower, time) is some(low) { window.narrow(:at_least(low)) }
+  if value_at(@rules.upper, time) is some(high) { window.narrow(:at_most(high)) }
+  if time == @rules.length { window.narrow(@rules.end) }
+  window
 }
 
 fn value_at(limit: Limit, time: Int) -> Int? {

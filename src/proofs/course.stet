@@ -4,6 +4,15 @@ part of course
 
 spec fn Window.has(self, position: Int) -> Bool { @low <= position <= @high }
 
+// Whether each step's window has just the positions that meet all of its checkpoints.
+spec fn are_folded(checkpoints: [Checkpoint], windows: Map<Int, Window>) -> Bool {
+  every time: Int, position: Int {
+    (windows.get(time) else Window {}).has(position) == every checkpoint in checkpoints {
+      if checkpoint.step == time { hits(checkpoint.target, position) }
+    }
+  }
+}
+
 // Whether a state has all that the rules need to know about a path.
 spec fn describes(rules: Rules, state: State, path: [Int]) -> Bool {
   path.size > 0
