@@ -71,8 +71,8 @@ pub fn Sampler.draw(self, edit rng: Rng) -> List<Int> {
   @counts.path_for(uniform.below(@total_weight(), edit rng))
 }
 
-// Returns the sum, over the paths that qualify, of the product of each one's step weights. If every
-// weight is 1, that's the number of paths.
+// Returns the sum, over the paths that qualify, of the product of each one's step weights. If each
+// size is listed once, with a weight of 1, that's the number of paths.
 pub fn Sampler.total_weight(self) -> Nat {
   claim result.value() == qualifying_weight(@rules())
   claim never panics
@@ -95,7 +95,8 @@ pub fn Sampler.chance(self) -> Chance {
 
 // Returns the path that holds a ticket, or none unless the ticket is below `total_weight()`. Each
 // path holds as many tickets as the product of its step weights, so this turns a uniform number
-// from any source into an exact draw. With weights of 1, it lists the paths.
+// from any source into an exact draw. If each size is listed once, with a weight of 1, it lists
+// each path once.
 pub fn Sampler.path_for(self, ticket: Nat) -> List<Int>? {
   claim (result is not none) == (ticket.value() < qualifying_weight(@rules()))
   claim if result is some(path) {
