@@ -5,6 +5,9 @@ SPEC.md leaves these open. Each has the answer that the package gives today.
 - **May a path go above its "peak to touch"?** No. The peak is the path's highest position: the path lands on it at least once, which may be at the start, and never passes it.
 - **What is a lead change?** The position is a score difference, so one side leads above 0 and the other below. The lead changes when a side goes ahead and the other side was the last to lead. A tie changes nothing, and nor does the first lead of a game that starts level.
 - **When has a walk "died out", if it only lacks lead changes or its peak?** At the last step, since nothing is owed until then. A walk dies at the step where it breaks a rule, and not at an earlier one from which that was bound to happen.
+- **Is a seeded generator exact enough?** Yes, it's taken to be. `draw`'s generator has 2^256 states, so where more paths than that qualify, as with 257 tosses of a coin, some can never be drawn. Rule 3 then holds only for `path_for` with a uniform ticket of the caller's. The alternative is a second `draw` that uses the system's randomness, and can't be repeated.
+- **Should a step that could overflow be refused, even if a limit would stop it?** Yes. Ten steps of -1, 1 or 2^62, between 0 and 5, are `BadRules`, though paths exist. The alternative is to refuse only when a walk that has broken no rule leaves the range of an Int.
+- **Should rules that are too costly be refused?** No. Every reachable position is counted, as SPEC.md says, and running out of memory stops the caller's program. It takes 1 GB to find the one way that 4,000 tosses of a coin end at 4,000, and as much to find that 800 can't have 800 lead changes. The alternatives are a limit that the caller sets, with a failure of its own, and skipping positions that can't finish.
 
 ## Rules that must always hold
 1. Every path that I'm given starts where I said, has the length that I asked for, and uses only my steps.
