@@ -5,20 +5,28 @@ part proofs/counts
 import big { Nat }
 
 import ./course { Course, State, advance_follows_path, state_matches_path }
+import ./listing { SpecMove, moves_at }
 import ./meaning {
   can_last, dies_out_at, extended, qualifies, qualifying_weight, survives, weight_after,
   weight_through,
 }
-import ./reach { DiedOut, are_successors, reachable_states }
-import ./rules { Rules, Step }
+import ./moves { Move, exact }
+import ./reach { DiedOut, Reach, are_successors, explore }
+import ./rules { Rules }
+import ./schedule { Schedule }
 import ./tickets { finish, holder }
 
 // The completions from each state that a walk can be in after some number of steps. A completion
-// counts as many times as the product of its step weights.
+// counts as many times as the product of its moves' weights.
 type Layer = Map<State, Nat>
 
 // `layers` has one for the start, and then one for each step.
-pub type Counts { pub readonly course: Course, layers: List<Layer> }
+pub type Counts {
+  pub readonly course: Course,
+  pub readonly schedule: Schedule,
+  layers: List<Layer>,
+}
+  claim @schedule.follows(@course.rules, @course.rules.length)
   claim are_counted(@course, @layers, 0)
   claim @course.start() is some(start) and @layers[0].has(start)
 
@@ -27,7 +35,7 @@ pub fn Counts.new(take course: Course) -> Counts fails DiedOut {
   claim if fails DiedOut(died) { dies_out_at((old course).rules, died.step) }
   claim if succeeds { result.course.rules == (old course).rules }
 
-  reachable = reachable_states(course)
+  Reach { states: reachable, schedule } = explore(course)
   length = course.rules.length
 
   var layers = List.filled(length + 1, Layer())
@@ -38,10 +46,11 @@ pub fn Counts.new(take course: Course) -> Counts fails DiedOut {
     invariant every state in reachable[time] { layers[time].has(state) }
 
     prove are_successors(course, time, reachable[time], reachable[time + 1])
-    layers[time] = count_layer(course, time, reachable[time], layers[time + 1])
+    layers[time] =
+      count_layer(course, time, reachable[time], schedule.at(time + 1), layers[time + 1])
   }
 
-  Counts { course, layers }
+  Counts { course, schedule, layers }
 }
 
 // Returns the total weight of the paths that qualify.
@@ -63,30 +72,35 @@ fn last_layer(states: [State]) -> Layer {
   layer
 }
 
-fn count_layer(course: Course, time: Int, states: [State], later: Layer) -> Layer {
+fn count_layer(course: Course, time: Int, states: [State], moves: [Move], later: Layer) -> Layer {
   require 0 <= time < course.rules.length
+  proved require exact(moves) == moves_at(course.rules, time + 1)
   proved require every state in states { has_successors(course, time, state, later) }
   claim every state in states { result.has(state) }
   claim is_counted(course, time, result, later)
 
   var layer = Layer()
   layer.reserve(states.size)
-  for state in states { layer[state] = completions(course, time, state, later) }
+  for state in states {
+    layer[state] = completions(course, time, state, moves, later)
+  }
+
   layer
 }
 
-fn completions(course: Course, time: Int, state: State, later: Layer) -> Nat {
+fn completions(course: Course, time: Int, state: State, moves: [Move], later: Layer) -> Nat {
   require 0 <= time < course.rules.length
+  proved require exact(moves) == moves_at(course.rules, time + 1)
   proved require has_successors(course, time, state, later)
-  claim result.value() == course.rules.steps.sum(step => share(course, time, state, later, step))
+  claim result.value() == exact(moves).sum(move => share(course, time, state, later, move))
 
   var total = Nat.zero()
-  for at, step in course.rules.steps {
+  for at, move in moves {
     invariant total.value()
-      == course.rules.steps[..at].sum(done => share(course, time, state, later, done))
+      == exact(moves)[..at].sum(done => share(course, time, state, later, done))
 
-    if course.advance(time, state, step) is some(next) {
-      total = total.add(later[next].mul(step.big_weight()))
+    if course.advance(time, state, move) is some(next) {
+      total = total.add(later[next].mul(move.weight))
     }
   }
 
@@ -107,44 +121,44 @@ pub fn Counts.path_for(self, take ticket: Nat) -> List<Int> {
     invariant @lists(path, state) and ticket.value() < weight_after(rules, path)
 
     // What's left of the ticket still leads to the same path.
-    invariant finish(rules, path, rules.steps, ticket.value())
+    invariant finish(rules, path, moves_at(rules, path.size), ticket.value())
       == holder(rules, (old ticket).value())
 
-    (state, ticket) = @choose_step(path, state, ticket)
+    (state, ticket) = @choose_move(path, state, ticket)
     path.push(state.position)
   }
 
   path
 }
 
-// The steps divide a state's tickets among them, each taking its weight times the completions that
-// it leads to. Returns the state after the step that has this ticket, and a ticket for that state.
-fn Counts.choose_step(self, path: [Int], state: State, take ticket: Nat) -> (State, Nat) {
+// The moves divide a state's tickets among them, each taking its weight times the completions that
+// it leads to. Returns the state after the move that has this ticket, and a ticket for that state.
+fn Counts.choose_move(self, path: [Int], state: State, take ticket: Nat) -> (State, Nat) {
   spec rules = @course.rules
-  spec chosen = finish(rules, path, rules.steps, (old ticket).value())
+  spec chosen = finish(rules, path, moves_at(rules, path.size), (old ticket).value())
   spec longer = path + [result.0.position]
 
   proved require @lists(path, state) and path.size <= @course.rules.length
   proved require ticket.value() < weight_after(@course.rules, path)
   claim @lists(longer, result.0) and result.1.value() < weight_after(rules, longer)
-  claim finish(rules, longer, rules.steps, result.1.value()) == chosen
+  claim finish(rules, longer, moves_at(rules, longer.size), result.1.value()) == chosen
 
   later = @layers[path.size]
-  for at, step in @course.rules.steps {
-    invariant ticket.value() < weight_through(rules, path, rules.steps[at..])
-    invariant finish(rules, path, rules.steps[at..], ticket.value()) == chosen
+  spec choices = moves_at(rules, path.size)
+  for at, move in @schedule.at(path.size) {
+    invariant ticket.value() < weight_through(rules, path, choices[at..])
+    invariant finish(rules, path, choices[at..], ticket.value()) == chosen
 
-    proof share_is_weight(self, path, state, step)
-    prove rules.steps[at..][1..] == rules.steps[at + 1..]
-    next = @course.advance(path.size - 1, state, step) else continue
-    weight = step.big_weight()
-    if ticket.checked_sub(later[next].mul(weight)) is some(rest) {
+    proof share_is_weight(self, path, state, move.exact())
+    prove choices[at..][1..] == choices[at + 1..]
+    next = @course.advance(path.size - 1, state, move) else continue
+    if ticket.checked_sub(later[next].mul(move.weight)) is some(rest) {
       ticket = rest
       continue
     }
 
-    // Each of the next state's tickets stands for `weight` of this one's.
-    division = ticket.div_rem(weight) else panic("a step that's taken has weight")
+    // Each of the next state's tickets stands for `move.weight` of this one's.
+    division = ticket.div_rem(move.weight) else panic("a move has weight")
     return (next, division.quotient)
   }
 

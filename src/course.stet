@@ -2,10 +2,12 @@
 
 part proofs/course
 
+import ./listing { SpecMove, moves_at }
 import ./meaning {
-  allows, extended, fits_int, has_fault, hits, is_step, is_valid, is_walk, lead_changes, leader,
+  allows, extended, fits_int, has_fault, hits, is_move, is_valid, is_walk, lead_changes, leader,
   survives,
 }
+import ./moves { Move }
 import ./rules { BadRules, Checkpoint, Limit, Rules, Step, Target }
 
 pub type Sign = Int where -1 <= it <= 1
@@ -48,14 +50,24 @@ pub fn Course.new(take rules: Rules) -> Course fails BadRules {
 // Returns a walk's state before its first step, or none if the start itself breaks a rule.
 pub fn Course.start(self) -> State? { @arrive(0, State { position: @rules.start }, @rules.start) }
 
-// Returns the state that a step leads to from `state`, where the walk is after `time` steps. It's
-// none if that step is never taken, or would break a rule.
-pub fn Course.advance(self, time: Int, state: State, step: Step) -> State? {
+// Returns the state that a move leads to from `state`, where the walk is after `time` steps. It's
+// none if that move would break a rule.
+pub fn Course.advance(self, time: Int, state: State, move: Move) -> State? {
   require 0 <= time < @rules.length
+  claim result == @next_state(time, state, move.exact())
   claim never panics
 
-  if step.weight == 0 { return none }
-  @arrive(time + 1, state, i128(state.position) + step.size)
+  @arrive(time + 1, state, i128(state.position) + move.size)
+}
+
+// The same, for a move of any size.
+pub spec fn Course.next_state(self, time: Int, state: State, move: SpecMove) -> State? {
+  position = state.position + move.size
+  if 0 <= time < @rules.length and fits_int(position) {
+    @arrive(time + 1, state, position)
+  } else {
+    none
+  }
 }
 
 // The state that `start` and `advance` reach by following a path.

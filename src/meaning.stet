@@ -1,8 +1,7 @@
 // What the rules mean, said of whole paths. The package's claims are written in these terms. None
 // of this is compiled, and none of it calls the code that it judges.
 
-import big
-
+import ./listing { SpecMove, moves_at }
 import ./rules { BadRules, Limit, Rules, Step, Target }
 
 // Whether the rules make sense, though they may be impossible to meet.
@@ -81,11 +80,16 @@ pub spec fn dies_out_at(rules: Rules, step: Int) -> Bool {
 pub spec fn is_walk(rules: Rules, path: [Int]) -> Bool {
   1 <= path.size <= rules.length + 1
     and path[0] == rules.start
-    and every time in 1..path.size { is_step(rules, path[time] - path[time - 1]) }
+    and every time in 1..path.size { is_move(rules, time, path[time] - path[time - 1]) }
 }
 
-pub spec fn is_step(rules: Rules, size: Int) -> Bool {
-  any step in rules.steps { step.size == size and step.weight > 0 }
+pub spec fn is_move(rules: Rules, step: Int, size: Int) -> Bool {
+  move_weight(rules, step, size) > 0
+}
+
+// The weight of a move of this size, at a step.
+pub spec fn move_weight(rules: Rules, _step: Int, size: Int) -> Int {
+  size_weight(rules.steps, size)
 }
 
 // Whether the limits, the checkpoints and the end let a walk be here after `time` steps.
@@ -130,10 +134,15 @@ pub spec fn lead_changes(path: [Int]) -> Int {
   lead_changes(before) + if leader(before) != 0 and leader(path) != leader(before) { 1 } else { 0 }
 }
 
-// The product of a path's step weights.
-pub spec fn path_weight(rules: Rules, path: [Int]) -> Int {
-  if path.size <= 1 { return 1 }
-  size_weight(rules.steps, path[1] - path[0]) * path_weight(rules, path[1..])
+// The product of the weights of a path's moves, each at its own step.
+pub spec fn path_weight(rules: Rules, path: [Int]) -> Int { weight_from(rules, path, 1) }
+
+// That product, for the moves from this step on.
+pub spec fn weight_from(rules: Rules, path: [Int], step: Int) -> Int {
+  decreases max(path.size - step, 0)
+
+  if not 1 <= step < path.size { return 1 }
+  move_weight(rules, step, path[step] - path[step - 1]) * weight_from(rules, path, step + 1)
 }
 
 // The weight of a step of this size, which may be listed more than once.
@@ -144,31 +153,39 @@ pub spec fn size_weight(steps: [Step], size: Int) -> Int {
 // The total weight of the paths that qualify.
 pub spec fn qualifying_weight(rules: Rules) -> Int { weight_after(rules, [rules.start]) }
 
-// Tries every way to finish a path, and adds up the products of the remaining steps' weights for
+// Tries every way to finish a path, and adds up the products of the remaining moves' weights for
 // those that qualify.
 pub spec fn weight_after(rules: Rules, path: [Int]) -> Int {
-  decreases (max(rules.length + 1 - path.size, 0), rules.steps.size + 1)
+  decreases (max(rules.length + 1 - path.size, 0), 1, 0)
 
   if path.size > rules.length {
     return if qualifies(rules, path) { 1 } else { 0 }
   }
 
-  weight_through(rules, path, rules.steps)
+  weight_through(rules, path, moves_at(rules, path.size))
 }
 
-// The part of that weight whose next step is one of these.
-pub spec fn weight_through(rules: Rules, path: [Int], steps: [Step]) -> Int {
-  decreases (max(rules.length + 1 - path.size, 0), steps.size)
+// The part of that weight whose next move is one of these.
+pub spec fn weight_through(rules: Rules, path: [Int], moves: [SpecMove]) -> Int {
+  decreases (max(rules.length + 1 - path.size, 0), 0, moves.size)
 
-  if steps.size == 0 or path.size > rules.length { return 0 }
-  steps[0].weight * weight_after(rules, extended(path, steps[0]))
-    + weight_through(rules, path, steps[1..])
+  if moves.size == 0 or path.size > rules.length { return 0 }
+  moves[0].weight * weight_after(rules, extended(path, moves[0]))
+    + weight_through(rules, path, moves[1..])
 }
 
 // The total weight of all walks, whether or not they qualify.
-pub spec fn overall_weight(rules: Rules) -> Int {
-  big.power(rules.steps.sum(step => step.weight), rules.length)
+pub spec fn overall_weight(rules: Rules) -> Int { weight_between(rules, 0, rules.length) }
+
+// The product of each step's total weight, for the steps after `from`, up to and including `to`.
+pub spec fn weight_between(rules: Rules, from: Int, to: Int) -> Int {
+  decreases max(to - from, 0)
+
+  if from >= to { return 1 }
+  moves_at(rules, from + 1).sum(move => move.weight) * weight_between(rules, from + 1, to)
 }
 
-// A path with one more step.
-pub spec fn extended(path: [Int], step: Step) -> [Int] { path + [(path.last() else 0) + step.size] }
+// A path with one more move.
+pub spec fn extended(path: [Int], move: SpecMove) -> [Int] {
+  path + [(path.last() else 0) + move.size]
+}

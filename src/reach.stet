@@ -3,8 +3,11 @@
 part proofs/reach
 
 import ./course { Course, State, advance_follows_path, prefix_survives, state_matches_path }
+import ./listing { moves_at }
 import ./meaning { Walk, can_last, dies_out_at, extended, survives }
+import ./moves { Move, exact }
 import ./rules { Rules }
+import ./schedule { Schedule }
 
 // No path meets the rules. Every walk has broken one by the time that it has taken `step` steps,
 // and some walk had broken none before that. It's 0 if the start itself breaks a rule.
@@ -16,36 +19,44 @@ DiedOut is Shown {
   }
 }
 
-// Returns the states that a walk can be in without having broken a rule, at the start and after
-// each step.
-pub fn reachable_states(course: Course) -> List<List<State>> fails DiedOut {
+// The states that a walk can be in without having broken a rule, at the start and after each step,
+// and the moves that it has at each step.
+pub data Reach { states: List<List<State>>, schedule: Schedule }
+
+pub fn explore(course: Course) -> Reach fails DiedOut {
   claim succeeds == can_last(course.rules, course.rules.length)
   claim if fails DiedOut(died) { dies_out_at(course.rules, died.step) }
   claim if succeeds {
-    result.size == course.rules.length + 1 and are_reachable(course, result)
+    result.states.size == course.rules.length + 1
+      and are_reachable(course, result.states)
+      and result.schedule.follows(course.rules, course.rules.length)
   }
 
   proof start_decides(course)
   start = course.start() else fail DiedOut { step: 0 }
   var layers: List<List<State>> = [[start]]
+  var schedule = Schedule()
   for time in 0..course.rules.length {
     // The layers so far have just the states that a walk can reach.
     invariant layers.size == time + 1 and are_reachable(course, layers)
+    invariant schedule.follows(course.rules, time)
 
     // This is why the step that's named is the first.
     invariant every done in 0..=time { can_last(course.rules, done) }
 
-    next = successors(course, time, layers[time])
+    schedule.add_step(course.rules)
+    next = successors(course, time, layers[time], schedule.at(time + 1))
     layers.push(next)
     proof last_layer_decides(course, layers)
     if layers[time + 1].is_empty() { fail DiedOut { step: time + 1 } }
   }
 
-  layers
+  Reach { states: layers, schedule }
 }
 
-fn successors(course: Course, time: Int, states: [State]) -> List<State> {
+fn successors(course: Course, time: Int, states: [State], moves: [Move]) -> List<State> {
   require 0 <= time < course.rules.length
+  proved require exact(moves) == moves_at(course.rules, time + 1)
   claim are_successors(course, time, states, result)
 
   var found = Set<State>()
@@ -53,22 +64,23 @@ fn successors(course: Course, time: Int, states: [State]) -> List<State> {
     // The prover can find this by itself, but slowly, and so would each program that imports us.
     invariant are_successors(course, time, states[..at], found.keys())
 
-    add_successors(course, time, state, edit found)
+    add_successors(course, time, state, moves, edit found)
   }
 
   found.keys()
 }
 
-fn add_successors(course: Course, time: Int, state: State, edit found: Set<State>) {
+fn add_successors(course: Course, time: Int, state: State, moves: [Move], edit found: Set<State>) {
   require 0 <= time < course.rules.length
+  proved require exact(moves) == moves_at(course.rules, time + 1)
   claim every next in old found { found.has(next) }
   claim every next in found { (old found).has(next) or leads_to(course, time, state, next) }
-  claim every step in course.rules.steps {
-    if course.advance(time, state, step) is some(next) { found.has(next) }
+  claim every move in moves_at(course.rules, time + 1) {
+    if course.next_state(time, state, move) is some(next) { found.has(next) }
   }
 
-  for step in course.rules.steps {
-    if course.advance(time, state, step) is some(next) { _ = found.add(next) }
+  for move in moves {
+    if course.advance(time, state, move) is some(next) { _ = found.add(next) }
   }
 }
 
@@ -84,8 +96,8 @@ pub spec fn are_reachable(course: Course, layers: [List<State>]) -> Bool {
 pub spec fn are_successors(course: Course, time: Int, states: [State], later: [State]) -> Bool {
   0 <= time < course.rules.length
     and (every state in states {
-      every step in course.rules.steps {
-        if course.advance(time, state, step) is some(next) { later.has(next) }
+      every move in moves_at(course.rules, time + 1) {
+        if course.next_state(time, state, move) is some(next) { later.has(next) }
       }
     })
     and every next in later {
@@ -94,6 +106,7 @@ pub spec fn are_successors(course: Course, time: Int, states: [State], later: [S
 }
 
 spec fn leads_to(course: Course, time: Int, state: State, next: State) -> Bool {
-  0 <= time < course.rules.length
-    and any step in course.rules.steps { course.advance(time, state, step) == some(next) }
+  0 <= time < course.rules.length and any move in moves_at(course.rules, time + 1) {
+    course.next_state(time, state, move) == some(next)
+  }
 }

@@ -5,7 +5,7 @@ fn coin(length: Int) -> Rules {
 }
 
 fn positions(rules: Rules) -> List<List<Int>> {
-  reachable_states(Course(rules)).map(states => states.map(state => state.position).sorted())
+  explore(Course(rules)).states.map(states => states.map(state => state.position).sorted())
 }
 
 test "a free walk spreads out" { expect positions(coin(2)) == [[0], [-1, 1], [-2, 0, 2]] }
@@ -50,7 +50,7 @@ test "a step of weight 0 keeps no walk alive" {
 // A sampler keeps a count for each state, so this is what the README's costs rest on.
 fn most_states_at_a_position(rules: Rules) -> Int? {
   var tallies = Map<(Int, Int), Int>()
-  for time, states in reachable_states(Course(rules)) {
+  for time, states in explore(Course(rules)).states {
     for state in states { tallies.increment((time, state.position)) }
   }
 

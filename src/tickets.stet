@@ -2,44 +2,45 @@
 
 part proofs/tickets
 
+import ./listing { SpecMove, listed_weight, moves_at }
 import ./meaning {
-  Walk, can_last, extended, is_step, is_valid, path_weight, qualifies, qualifying_weight,
-  size_weight, weight_after, weight_through,
+  Walk, can_last, extended, is_valid, path_weight, qualifies, qualifying_weight, weight_after,
+  weight_from, weight_through,
 }
-import ./rules { Rules, Step }
+import ./rules { Rules }
 
 // The path that holds a ticket.
 pub spec fn holder(rules: Rules, ticket: Int) -> [Int] {
-  finish(rules, [rules.start], rules.steps, ticket)
+  finish(rules, [rules.start], moves_at(rules, 1), ticket)
 }
 
 // Finishes a path with the completion that holds a ticket, among those that begin with one of these
-// steps.
-pub spec fn finish(rules: Rules, path: [Int], steps: [Step], ticket: Int) -> [Int] {
-  decreases (max(rules.length + 1 - path.size, 0), steps.size)
+// moves.
+pub spec fn finish(rules: Rules, path: [Int], moves: [SpecMove], ticket: Int) -> [Int] {
+  decreases (max(rules.length + 1 - path.size, 0), moves.size)
 
-  if steps.size == 0 or path.size > rules.length { return path }
-  longer = extended(path, steps[0])
-  share = steps[0].weight * weight_after(rules, longer)
-  if steps[0].weight > 0 and ticket < share {
-    finish(rules, longer, rules.steps, ticket / steps[0].weight)
+  if moves.size == 0 or path.size > rules.length { return path }
+  longer = extended(path, moves[0])
+  share = moves[0].weight * weight_after(rules, longer)
+  if moves[0].weight > 0 and ticket < share {
+    finish(rules, longer, moves_at(rules, longer.size), ticket / moves[0].weight)
   } else {
-    finish(rules, path, steps[1..], ticket - share)
+    finish(rules, path, moves[1..], ticket - share)
   }
 }
 
-// A path that qualifies holds as many tickets as the product of its step weights, which is at least
-// one. Any other holds none.
+// A path that qualifies holds as many tickets as the product of its moves' weights, which is at
+// least one. Any other holds none.
 pub proof fn tickets_are_fair(rules: Rules, path: [Int]) {
   require is_valid(rules)
   claim range_list(0, qualifying_weight(rules)).count(ticket => holder(rules, ticket) == path)
     == if qualifies(rules, path) { path_weight(rules, path) } else { 0 }
   claim if qualifies(rules, path) { 0 < path_weight(rules, path) <= qualifying_weight(rules) }
 
-  weights_are_not_negative(rules, [rules.start], rules.steps)
+  weights_are_not_negative(rules, [rules.start], moves_at(rules, 1))
   tally_after(rules, [rules.start], path)
   tally_is_count(rules, path, qualifying_weight(rules))
-  if qualifies(rules, path) { walk_has_weight(rules, path, 0) }
+  if qualifies(rules, path) { walk_has_weight(rules, path, 1) }
 }
 
 pub proof fn some_path_has_a_ticket(rules: Rules) {

@@ -1,25 +1,22 @@
 // Why the paths that qualify never outweigh all walks.
 
-import big
-
-import ../meaning { extended, is_valid, weight_after, weight_through }
-import ../rules { Rules, Step }
+import ../listing { SpecMove, moves_at }
+import ../meaning { extended, is_valid, weight_after, weight_between, weight_through }
+import ../rules { Rules }
 
 pub proof fn weight_is_bounded(rules: Rules, path: [Int]) {
   require is_valid(rules), path.size <= rules.length + 1
-  decreases (rules.length + 1 - path.size, rules.steps.size + 1)
-  claim weight_after(rules, path)
-    <= big.power(rules.steps.sum(step => step.weight), rules.length + 1 - path.size)
+  decreases (rules.length + 1 - path.size, 1, 0)
+  claim weight_after(rules, path) <= weight_between(rules, path.size - 1, rules.length)
 
-  if path.size <= rules.length { share_is_bounded(rules, path, rules.steps) }
+  if path.size <= rules.length { share_is_bounded(rules, path, moves_at(rules, path.size)) }
 }
 
-proof fn share_is_bounded(rules: Rules, path: [Int], steps: [Step]) {
-  require is_valid(rules), path.size <= rules.length, every step in steps { step.weight >= 0 }
-  decreases (rules.length + 1 - path.size, steps.size)
-  claim weight_through(rules, path, steps)
-    <= steps.sum(step => step.weight)
-      * big.power(rules.steps.sum(step => step.weight), rules.length - path.size)
+proof fn share_is_bounded(rules: Rules, path: [Int], moves: [SpecMove]) {
+  require is_valid(rules), path.size <= rules.length, every move in moves { move.weight >= 0 }
+  decreases (rules.length + 1 - path.size, 0, moves.size)
+  claim weight_through(rules, path, moves)
+    <= moves.sum(move => move.weight) * weight_between(rules, path.size, rules.length)
 
-  if steps.size > 0 { share_is_bounded(rules, path, steps[1..]) }
+  if moves.size > 0 { share_is_bounded(rules, path, moves[1..]) }
 }

@@ -15,30 +15,31 @@ spec fn are_counted(course: Course, layers: [Layer], first: Int) -> Bool {
 spec fn is_counted(course: Course, time: Int, layer: Layer, later: Layer) -> Bool {
   every state, count in layer {
     has_successors(course, time, state, later)
-      and count.value() == course.rules.steps.sum(step => share(course, time, state, later, step))
+      and count.value()
+        == moves_at(course.rules, time + 1).sum(move => share(course, time, state, later, move))
   }
 }
 
 spec fn has_successors(course: Course, time: Int, state: State, later: Layer) -> Bool {
-  0 <= time < course.rules.length and every step in course.rules.steps {
-    if course.advance(time, state, step) is some(next) { later.has(next) }
+  0 <= time < course.rules.length and every move in moves_at(course.rules, time + 1) {
+    if course.next_state(time, state, move) is some(next) { later.has(next) }
   }
 }
 
-// The part of a state's count that begins with this step.
-spec fn share(course: Course, time: Int, state: State, later: Layer, step: Step) -> Int {
+// The part of a state's count that begins with this move.
+spec fn share(course: Course, time: Int, state: State, later: Layer, move: SpecMove) -> Int {
   if not 0 <= time < course.rules.length { return 0 }
-  next = course.advance(time, state, step) else return 0
+  next = course.next_state(time, state, move) else return 0
   count = later.get(next) else return 0
-  step.weight * count.value()
+  move.weight * count.value()
 }
 
-proof fn weight_through_is_sum(rules: Rules, path: [Int], steps: [Step]) {
+proof fn weight_through_is_sum(rules: Rules, path: [Int], moves: [SpecMove]) {
   require path.size <= rules.length
-  claim weight_through(rules, path, steps)
-    == steps.sum(step => step.weight * weight_after(rules, extended(path, step)))
+  claim weight_through(rules, path, moves)
+    == moves.sum(move => move.weight * weight_after(rules, extended(path, move)))
 
-  if steps.size > 0 { weight_through_is_sum(rules, path, steps[1..]) }
+  if moves.size > 0 { weight_through_is_sum(rules, path, moves[1..]) }
 }
 
 proof fn dead_path_has_no_weight(rules: Rules, path: [Int]) {
@@ -47,8 +48,10 @@ proof fn dead_path_has_no_weight(rules: Rules, path: [Int]) {
   claim weight_after(rules, path) == 0
 
   if path.size <= rules.length {
-    prove every step in rules.steps { weight_after(rules, extended(path, step)) == 0 } by {
-      longer = extended(path, step)
+    prove every move in moves_at(rules, path.size) {
+      weight_after(rules, extended(path, move)) == 0
+    } by {
+      longer = extended(path, move)
       dead_path_has_no_weight(rules, longer)
     }
   }
@@ -72,40 +75,38 @@ proof fn count_is_weight(counts: Counts, path: [Int], state: State) {
   if time < course.rules.length {
     later = counts.layers[time + 1]
     prove is_counted(course, time, counts.layers[time], later)
-    prove every step in course.rules.steps {
-      share(course, time, state, later, step)
-        == step.weight * weight_after(course.rules, extended(path, step))
+    prove every move in moves_at(course.rules, time + 1) {
+      share(course, time, state, later, move)
+        == move.weight * weight_after(course.rules, extended(path, move))
     } by {
-      share_is_weight(counts, path, state, step)
+      share_is_weight(counts, path, state, move)
     }
 
-    weight_through_is_sum(course.rules, path, course.rules.steps)
+    weight_through_is_sum(course.rules, path, moves_at(course.rules, time + 1))
   }
 }
 
-proof fn share_is_weight(counts: Counts, path: [Int], state: State, step: Step) {
+proof fn share_is_weight(counts: Counts, path: [Int], state: State, move: SpecMove) {
   require counts.lists(path, state),
     path.size <= counts.course.rules.length,
-    counts.course.rules.steps.has(step)
+    moves_at(counts.course.rules, path.size).has(move)
   decreases (counts.course.rules.length + 1 - path.size, 0)
-  claim share(counts.course, path.size - 1, state, counts.layers[path.size], step)
-    == step.weight * weight_after(counts.course.rules, extended(path, step))
-  claim if counts.course.advance(path.size - 1, state, step) is some(next) {
-    counts.lists(extended(path, step), next)
-      and extended(path, step) == path + [next.position]
+  claim share(counts.course, path.size - 1, state, counts.layers[path.size], move)
+    == move.weight * weight_after(counts.course.rules, extended(path, move))
+  claim if counts.course.next_state(path.size - 1, state, move) is some(next) {
+    counts.lists(extended(path, move), next)
+      and extended(path, move) == path + [next.position]
       and counts.layers[path.size][next].value()
-        == weight_after(counts.course.rules, extended(path, step))
+        == weight_after(counts.course.rules, extended(path, move))
   }
 
   course = counts.course
   time = path.size - 1
   prove has_successors(course, time, state, counts.layers[time + 1])
-  if step.weight > 0 {
-    advance_follows_path(course, path, state, step)
-    if course.advance(time, state, step) is some(next) {
-      count_is_weight(counts, extended(path, step), next)
-    } else {
-      dead_path_has_no_weight(course.rules, extended(path, step))
-    }
+  advance_follows_path(course, path, state, move)
+  if course.next_state(time, state, move) is some(next) {
+    count_is_weight(counts, extended(path, move), next)
+  } else {
+    dead_path_has_no_weight(course.rules, extended(path, move))
   }
 }

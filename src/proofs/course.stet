@@ -79,19 +79,19 @@ pub proof fn prefix_survives(rules: Rules, path: [Int]) {
   claim survives(rules, path[..path.size - 1])
 }
 
-// `advance` gives the state of the path with one more step.
-pub proof fn advance_follows_path(course: Course, path: [Int], state: State, step: Step) {
+// `next_state` gives the state of the path with one more move.
+pub proof fn advance_follows_path(course: Course, path: [Int], state: State, move: SpecMove) {
   require survives(course.rules, path), path.size <= course.rules.length
-  require course.state_after(path) == some(state), course.rules.steps.has(step), step.weight > 0
-  claim is_walk(course.rules, extended(path, step))
-  claim course.advance(path.size - 1, state, step) == course.state_after(extended(path, step))
-  claim (course.advance(path.size - 1, state, step) is not none)
-    == survives(course.rules, extended(path, step))
-  claim if course.advance(path.size - 1, state, step) is some(next) {
-    extended(path, step) == path + [next.position]
+  require course.state_after(path) == some(state), moves_at(course.rules, path.size).has(move)
+  claim is_walk(course.rules, extended(path, move))
+  claim course.next_state(path.size - 1, state, move) == course.state_after(extended(path, move))
+  claim (course.next_state(path.size - 1, state, move) is not none)
+    == survives(course.rules, extended(path, move))
+  claim if course.next_state(path.size - 1, state, move) is some(next) {
+    extended(path, move) == path + [next.position]
   }
 
-  longer = extended(path, step)
+  longer = extended(path, move)
   walk_fits(course.rules, longer)
   state_matches_path(course, path)
 }

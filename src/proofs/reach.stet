@@ -88,10 +88,10 @@ spec fn path_to(course: Course, layers: [List<State>], time: Int, state: State) 
   prove are_successors(course, time - 1, layers[time - 1], layers[time])
   before =
     layers[time - 1].first_where(each => leads_to(course, time - 1, each, state)) else return []
-  step = course.rules.steps.first_where(
-    each => course.advance(time - 1, before, each) == some(state)
-  ) else return []
+  move = moves_at(course.rules, time)
+      .first_where(each => course.next_state(time - 1, before, each) == some(state))
+    else return []
   path = path_to(course, layers, time - 1, before)
-  proof advance_follows_path(course, path, before, step)
-  extended(path, step)
+  proof advance_follows_path(course, path, before, move)
+  extended(path, move)
 }
