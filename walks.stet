@@ -23,10 +23,13 @@ import ./src/uniform
 
 pub type Rules = request.Rules
 pub type Step = request.Step
+pub type Period = request.Period
+pub type PeriodKind = request.PeriodKind
 pub type Limit = request.Limit
 pub type Target = request.Target
 pub type Checkpoint = request.Checkpoint
 pub type BadRules = request.BadRules
+pub type PeriodFault = request.PeriodFault
 pub type DiedOut = reach.DiedOut
 pub type Chance = chance.Chance
 
@@ -56,7 +59,7 @@ pub fn Sampler.new(rules: Rules) -> Sampler fails BadRules | DiedOut {
 }
 
 // Draws a path, as its start and then its position after each step. A path's chance is proportional
-// to the product of its step weights.
+// to the product of its moves' weights, each at its own step.
 pub fn Sampler.draw(self, edit rng: Rng) -> List<Int> {
   claim qualifies(@rules(), result)
 
@@ -71,8 +74,8 @@ pub fn Sampler.draw(self, edit rng: Rng) -> List<Int> {
   @counts.path_for(uniform.below(@total_weight(), edit rng))
 }
 
-// Returns the sum, over the paths that qualify, of the product of each one's step weights. If each
-// size is listed once, with a weight of 1, that's the number of paths.
+// Returns the sum, over the paths that qualify, of the product of each one's moves' weights. If
+// each size is listed once, with a weight of 1, that's the number of paths.
 pub fn Sampler.total_weight(self) -> Nat {
   claim result.value() == qualifying_weight(@rules())
   claim never panics
@@ -81,8 +84,8 @@ pub fn Sampler.total_weight(self) -> Nat {
   @counts.total()
 }
 
-// Returns the chance that an unconstrained walk, with the same start, steps and length, would have
-// qualified.
+// Returns the chance that an unconstrained walk, with the same start, calendar and length, would
+// have qualified.
 pub fn Sampler.chance(self) -> Chance {
   claim result.numerator.value() * overall_weight(@rules())
     == result.denominator.value() * qualifying_weight(@rules())
@@ -90,11 +93,11 @@ pub fn Sampler.chance(self) -> Chance {
   claim terminates
 
   proof weight_is_bounded(@rules(), [@rules().start])
-  chance.of(@total_weight(), request.unconstrained_weight(@counts.course.rules))
+  chance.of(@total_weight(), @counts.schedule.unconstrained_weight(@counts.course.rules))
 }
 
 // Returns the path that holds a ticket, or none unless the ticket is below `total_weight()`. Each
-// path holds as many tickets as the product of its step weights, so this turns a uniform number
+// path holds as many tickets as the product of its moves' weights, so this turns a uniform number
 // from any source into an exact draw. If each size is listed once, with a weight of 1, it lists
 // each path once.
 pub fn Sampler.path_for(self, ticket: Nat) -> List<Int>? {

@@ -1,11 +1,26 @@
 // Lists the moves at a step, in the order that tickets go to them. None of this is compiled.
 
-import ./rules { Rules, Step }
+import ./meaning { covers }
+import ./rules { Period, Rules, Step }
 
 // A move, with no limit on its size or its weight.
 pub spec data SpecMove { size: Int, weight: Int }
 
-pub spec fn moves_at(rules: Rules, _step: Int) -> [SpecMove] { usable(rules.steps) }
+pub spec fn moves_at(rules: Rules, step: Int) -> [SpecMove] {
+  moves_under(rules.steps, rules.periods, step)
+}
+
+pub spec fn moves_under(usual: [Step], periods: [Period], step: Int) -> [SpecMove] {
+  period = periods.last() else return usable(usual)
+  before = moves_under(usual, periods[..periods.size - 1], step)
+  if covers(period, step) { changed_by(period, before) } else { before }
+}
+
+pub spec fn changed_by(period: Period, _moves: [SpecMove]) -> [SpecMove] {
+  match period.kind {
+    :instead => usable(period.steps)
+  }
+}
 
 // The sizes that have some weight, as they're listed.
 pub spec fn usable(steps: [Step]) -> [SpecMove] {

@@ -2,7 +2,7 @@
 // of this is compiled, and none of it calls the code that it judges.
 
 import ./listing { SpecMove, moves_at }
-import ./rules { BadRules, Limit, Rules, Step, Target }
+import ./rules { BadRules, Limit, Period, PeriodFault, Rules, Step, Target }
 
 // Whether the rules make sense, though they may be impossible to meet.
 pub spec fn is_valid(rules: Rules) -> Bool {
@@ -16,6 +16,15 @@ pub spec fn is_valid(rules: Rules) -> Bool {
     and (if rules.upper is :moving(values) { values.size == rules.length + 1 })
     and (every checkpoint in rules.checkpoints { 0 <= checkpoint.step <= rules.length })
     and (if rules.lead_changes is some(count) { count >= 0 })
+    and (every period in rules.periods { is_valid_period(period) })
+}
+
+pub spec fn is_valid_period(period: Period) -> Bool {
+  period.first >= 1
+    and period.stride >= 1
+    and (if period.last is some(last) { last >= period.first })
+    and (any step in period.steps { step.weight > 0 })
+    and (every step in period.steps { step.weight >= 0 })
 }
 
 // Whether the rules really have this fault. They may have others too.
@@ -32,6 +41,18 @@ pub spec fn has_fault(rules: Rules, fault: BadRules) -> Bool {
     :checkpoint_outside_walk(step) => not 0 <= step <= rules.length
       and any checkpoint in rules.checkpoints { checkpoint.step == step }
     :negative_lead_changes(count) => rules.lead_changes == some(count) and count < 0
+    :bad_period(index, period_fault) =>
+      rules.periods.get(index) is some(period) and has_period_fault(period, period_fault)
+  }
+}
+
+pub spec fn has_period_fault(period: Period, fault: PeriodFault) -> Bool {
+  match fault {
+    :bad_first(first) => first == period.first and first < 1
+    :bad_stride(stride) => stride == period.stride and stride < 1
+    :last_before_first(last) => period.last == some(last) and last < period.first
+    :no_steps => every step in period.steps { step.weight <= 0 }
+    :negative_weight(step) => period.steps.has(step) and step.weight < 0
   }
 }
 
@@ -88,8 +109,26 @@ pub spec fn is_move(rules: Rules, step: Int, size: Int) -> Bool {
 }
 
 // The weight of a move of this size, at a step.
-pub spec fn move_weight(rules: Rules, _step: Int, size: Int) -> Int {
-  size_weight(rules.steps, size)
+pub spec fn move_weight(rules: Rules, step: Int, size: Int) -> Int {
+  weight_under(rules.steps, rules.periods, step, size)
+}
+
+// The same, once these periods have applied to the usual sizes.
+pub spec fn weight_under(usual: [Step], periods: [Period], step: Int, size: Int) -> Int {
+  period = periods.last() else return size_weight(usual, size)
+  earlier = periods[..periods.size - 1]
+  if not covers(period, step) { return weight_under(usual, earlier, step, size) }
+
+  match period.kind {
+    :instead => size_weight(period.steps, size)
+  }
+}
+
+pub spec fn covers(period: Period, step: Int) -> Bool {
+  period.stride >= 1
+    and step >= period.first
+    and (if period.last is some(last) { step <= last })
+    and (step - period.first) % period.stride == 0
 }
 
 // Whether the limits, the checkpoints and the end let a walk be here after `time` steps.

@@ -27,3 +27,16 @@ pub fn listed(steps: [Step]) -> List<Move> {
 
   moves
 }
+
+pub fn total_weight(moves: [Move]) -> Nat {
+  claim result.value() == exact(moves).sum(move => move.weight)
+
+  var total = Nat.zero()
+  for at, move in moves {
+    invariant total.value() == exact(moves)[..at].sum(done => done.weight)
+
+    total = total.add(move.weight)
+  }
+
+  total
+}

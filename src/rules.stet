@@ -2,11 +2,25 @@
 
 import big { Nat }
 
-import ./meaning { has_fault, is_valid, overall_weight }
+import ./meaning { has_fault, has_period_fault, is_valid, is_valid_period }
 
 // A move that a walk may make. An unconstrained walk makes it with a chance of its weight over the
 // total of the weights, so a step of weight 0 is never taken.
 pub data Step { size: Int, weight: Int = 1 }
+
+// What a period does to the moves that a step has so far.
+pub type PeriodKind =
+  | instead  // Its sizes replace them.
+
+// Sizes that apply at step `first`, and then at every `stride` steps up to and including `last`.
+// Steps are numbered from 1. A period may end, or even begin, after the walk does.
+pub data Period {
+  kind: PeriodKind,
+  steps: List<Step>,
+  first: Int,
+  last: Int? = none,  // With none, it goes on to the end of the walk.
+  stride: Int = 1,
+}
 
 // A lower or an upper limit. A path may stand on a limit, but not beyond it. A moving limit has a
 // value for the start and then one for each step.
@@ -19,8 +33,8 @@ pub type Target = anywhere | exactly(Int) | at_least(Int) | at_most(Int) | betwe
 pub data Checkpoint { step: Int, target: Target }
 
 pub data Rules {
-  steps: List<Step>,
-  length: Int,  // A path has this many steps, and so one more position.
+  steps: List<Step>,  // These are the usual sizes.
+  length: Int,        // A path has this many steps, and so one more position.
   start: Int = 0,
   lower: Limit = :unlimited,
   upper: Limit = :unlimited,
@@ -33,6 +47,9 @@ pub data Rules {
 
   // The path's highest position, which it touches at least once and never passes.
   peak: Int? = none,
+
+  // A step's moves begin as the usual sizes, and each period that covers it applies in this order.
+  periods: List<Period> = [],
 }
 
 // Why some rules can't be read as a question about walks. Rules that are merely impossible to meet
@@ -45,6 +62,14 @@ pub type BadRules =
   | wrong_limit_size(Int)
   | checkpoint_outside_walk(Int)
   | negative_lead_changes(Int)
+  | bad_period(Int, PeriodFault)  // This has the period's index in `periods`, which starts at 0.
+
+pub type PeriodFault =
+  | bad_first(Int)
+  | bad_stride(Int)
+  | last_before_first(Int)
+  | no_steps
+  | negative_weight(Step)
 
 BadRules is Shown {
   fn text(self) -> Text {
@@ -58,6 +83,19 @@ BadRules is Shown {
       :checkpoint_outside_walk(step) =>
         "a checkpoint is at step {step}, which the walk doesn't have"
       :negative_lead_changes(count) => "the lead can't change {count} times"
+      :bad_period(index, fault) => "in periods[{index}], {fault}"
+    }
+  }
+}
+
+PeriodFault is Shown {
+  fn text(self) -> Text {
+    match self {
+      :bad_first(first) => "the first step is {first}, but steps are numbered from 1"
+      :bad_stride(stride) => "the stride is {stride}, but has to be at least 1"
+      :last_before_first(last) => "the last step is {last}, which is before the first"
+      :no_steps => "no step has a weight above 0"
+      :negative_weight(step) => "the step of size {step.size} has a negative weight"
     }
   }
 }
@@ -87,25 +125,26 @@ internal fn Rules.validate(self) fails BadRules {
   }
 
   if @lead_changes is some(count) and count < 0 { fail :negative_lead_changes(count) }
+
+  for index, period in @periods {
+    if period.fault() is some(fault) { fail :bad_period(index, fault) }
+  }
+}
+
+fn Period.fault(self) -> PeriodFault? {
+  claim (result is none) == is_valid_period(self)
+  claim if result is some(fault) { has_period_fault(self, fault) }
+
+  if @first < 1 { return :bad_first(@first) }
+  if @stride < 1 { return :bad_stride(@stride) }
+  if @last is some(last) and last < @first { return :last_before_first(last) }
+  if @steps.first_where(step => step.weight < 0) is some(step) { return :negative_weight(step) }
+  if not @steps.any(step => step.weight > 0) { return :no_steps }
+  none
 }
 
 fn Limit.validate(self, length: Int) fails BadRules {
   if self is :moving(values) and values.size - 1 != length { fail :wrong_limit_size(values.size) }
-}
-
-// Returns the total weight of all walks of this length, whether or not they qualify.
-pub fn unconstrained_weight(rules: Rules) -> Nat {
-  proved require is_valid(rules)
-  claim result.value() == overall_weight(rules)
-
-  var each_step = Nat.zero()
-  for at, step in rules.steps {
-    invariant each_step.value() == rules.steps[..at].sum(done => done.weight)
-
-    each_step = each_step.add(step.big_weight())
-  }
-
-  each_step.pow(rules.length)
 }
 
 internal fn Step.big_weight(self) -> Nat {

@@ -63,3 +63,64 @@ test "each refusal says what's wrong" {
     == "a checkpoint is at step 9, which the walk doesn't have"
   expect "{BadRules.negative_lead_changes(-1)}" == "the lead can't change -1 times"
 }
+
+fn fine_period() -> Period {
+  Period { kind: :instead, steps: [Step { size: 1 }], first: 50 }
+}
+
+// The period comes second, and covers no step of the walk.
+fn with_period(period: Period) -> Rules { Rules { ..coin(), periods: [fine_period(), period] } }
+
+test "a period's first step and its stride are at least 1" {
+  expect with_period(Period { ..fine_period(), first: 1, stride: 1 }).validate() succeeds
+  low = each(0, -1, Int.min_value())
+  expect with_period(Period { ..fine_period(), first: low }).validate() fails BadRules.bad_period(
+    1,
+    :bad_first(low),
+  )
+  expect with_period(Period { ..fine_period(), stride: low }).validate() fails BadRules.bad_period(
+    1,
+    :bad_stride(low),
+  )
+}
+
+test "a period may end at its first step, but not before it" {
+  expect with_period(Period { ..fine_period(), last: 50 }).validate() succeeds
+  expect with_period(Period { ..fine_period(), last: 49 }).validate() fails :bad_period(
+    1,
+    :last_before_first(49),
+  )
+}
+
+test "some size of a period has to have weight, and none may have less than 0" {
+  unused = Step { size: 1, weight: 0 }
+  negative = Step { size: 2, weight: -1 }
+  expect with_period(Period { ..fine_period(), steps: [] }).validate() fails :bad_period(
+    1,
+    :no_steps,
+  )
+  expect with_period(Period { ..fine_period(), steps: [unused] }).validate() fails :bad_period(
+    1,
+    :no_steps,
+  )
+  expect with_period(Period { ..fine_period(), steps: [Step { size: 0 }, negative] })
+    .validate() fails BadRules.bad_period(1, :negative_weight(negative))
+}
+
+test "the usual sizes are required, even if a period always replaces them" {
+  always = Period { ..fine_period(), first: 1 }
+  expect Rules { ..with_period(always), steps: [] }.validate() fails :no_steps
+}
+
+fn complaint(fault: PeriodFault) -> Text { "{BadRules.bad_period(2, fault)}" }
+
+test "a period's refusal says which period, and what's wrong" {
+  expect complaint(:bad_first(0))
+    == "in periods[2], the first step is 0, but steps are numbered from 1"
+  expect complaint(:bad_stride(0)) == "in periods[2], the stride is 0, but has to be at least 1"
+  expect complaint(:last_before_first(3))
+    == "in periods[2], the last step is 3, which is before the first"
+  expect complaint(:no_steps) == "in periods[2], no step has a weight above 0"
+  expect complaint(:negative_weight(Step { size: 7 }))
+    == "in periods[2], the step of size 7 has a negative weight"
+}

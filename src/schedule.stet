@@ -1,8 +1,11 @@
-// Keeps the moves at each step.
+// Works out the moves at each step from the calendar, and keeps them.
 
-import ./listing { moves_at }
-import ./moves { Move, exact, listed }
-import ./rules { Rules }
+import big { Nat }
+
+import ./listing { moves_at, moves_under }
+import ./meaning { covers, is_valid, overall_weight, weight_between }
+import ./moves { Move, exact, listed, total_weight }
+import ./rules { Period, Rules }
 
 // The moves at the first few steps. It grows only as walks get further, since they may die out long
 // before their length.
@@ -17,10 +20,16 @@ pub fn Schedule.new() -> Schedule { Schedule { steps: [] } }
 
 // Works out the moves at the next step.
 pub fn Schedule.add_step(edit self, rules: Rules) {
-  proved require @follows(rules, @steps.size)
+  proved require is_valid(rules) and @follows(rules, @steps.size)
   claim @follows(rules, old @steps.size + 1)
 
-  @steps.push(if @steps.last() is some(same) { same } else { Frozen.of(listed(rules.steps)) })
+  step = @steps.size + 1
+  var moves = listed(rules.steps)
+  for period in rules.periods {
+    if is_covered(step, period) { moves = listed(period.steps) }
+  }
+
+  @steps.push(Frozen.of(moves))
 }
 
 // Returns the moves at a step. The first is step 1.
@@ -28,4 +37,31 @@ pub fn Schedule.at(self, step: Int) -> [Move] {
   proved require 1 <= step <= @steps.size
 
   @steps[step - 1]
+}
+
+// Returns the total weight of all walks of the full length, whether or not they qualify.
+pub fn Schedule.unconstrained_weight(self, rules: Rules) -> Nat {
+  proved require @follows(rules, rules.length)
+  claim result.value() == overall_weight(rules)
+
+  if rules.length == 0 { Nat.from_u64(1) } else { @multiply_totals(rules, 0, rules.length) }
+}
+
+// This goes by halves, since a step at a time would take the square of the length.
+fn Schedule.multiply_totals(self, rules: Rules, from: Int, to: Int) -> Nat {
+  proved require @follows(rules, rules.length) and 0 <= from < to <= rules.length
+  decreases to - from
+  claim result.value() == weight_between(rules, from, to)
+
+  if to - from == 1 or rules.periods.is_empty() { return total_weight(@at(to)).pow(to - from) }
+
+  middle = (from + to) / 2
+  @multiply_totals(rules, from, middle).mul(@multiply_totals(rules, middle, to))
+}
+
+fn is_covered(step: Int, period: Period) -> Bool {
+  proved require period.first >= 1 and period.stride >= 1
+  claim result == covers(period, step)
+
+  period.first <= step <= (period.last else step) and (step - period.first) % period.stride == 0
 }

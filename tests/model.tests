@@ -3,10 +3,22 @@
 
 import big { Nat }
 import random
-import walks { Checkpoint, DiedOut, Limit, Rules, Sampler, Step, Target }
+import walks { Checkpoint, DiedOut, Limit, Period, Rules, Sampler, Step, Target }
 
-// The paths of some length, each with the product of its step weights.
+// The paths of some length, each with the product of its moves' weights.
 type Paths = Map<List<Int>, Int>
+
+fn covers(period: Period, step: Int) -> Bool {
+  var covered = period.first
+  while covered < step { covered += period.stride }
+  covered == step and step <= (period.last else step)
+}
+
+fn choices(rules: Rules, step: Int) -> List<Step> {
+  var found = copy rules.steps
+  for period in rules.periods.filter(period => covers(period, step)) { found = period.steps }
+  found.filter(choice => choice.weight > 0)
+}
 
 fn all_walks(rules: Rules, length: Int) -> Paths {
   var paths = Paths()
@@ -16,7 +28,7 @@ fn all_walks(rules: Rules, length: Int) -> Paths {
   }
 
   for path, weight in all_walks(rules, length - 1) {
-    for step in rules.steps.filter(step => step.weight > 0) {
+    for step in choices(rules, length) {
       paths.get_or_insert(path + [path[length - 1] + step.size], 0) += weight * step.weight
     }
   }
@@ -80,12 +92,7 @@ fn first_empty_step(rules: Rules) -> Int? {
 // would nearly all die at the start.
 fn small_rules(edit rng: random.Rng) -> Rules {
   length = rng.between(0, 6)
-  var steps: List<Step> = [Step { size: rng.between(0, 2), weight: rng.between(1, 2) }]
-  for _ in 0..rng.between(1, 2) {
-    steps.push(Step { size: rng.between(-2, 1), weight: rng.between(0, 2) })
-  }
-
-  rng.shuffle(edit steps)
+  steps = small_steps(edit rng, 1)
   checkpoints = List.filled_by(rng.below(3), _ => {
     Checkpoint { step: rng.between(0, length), target: small_target(edit rng) }
   })
@@ -101,6 +108,38 @@ fn small_rules(edit rng: random.Rng) -> Rules {
     lead_changes: if rng.below(3) == 0 { rng.between(0, 2) } else { none },
     peak: if rng.below(3) == 0 { rng.between(0, 3) } else { none },
   }
+}
+
+// Returns a size that has weight, and from `fewest` to 2 others.
+fn small_steps(edit rng: random.Rng, fewest: Int) -> List<Step> {
+  var steps: List<Step> = [Step { size: rng.between(0, 2), weight: rng.between(1, 2) }]
+  for _ in 0..rng.between(fewest, 2) {
+    steps.push(Step { size: rng.between(-2, 1), weight: rng.between(0, 2) })
+  }
+
+  rng.shuffle(edit steps)
+  steps
+}
+
+fn small_period(edit rng: random.Rng, length: Int) -> Period {
+  first = rng.between(1, length + 2)
+  Period {
+    kind: :instead,
+    steps: small_steps(edit rng, 0),
+    first,
+    last: if rng.below(2) == 0 { first + rng.between(0, 4) } else { none },
+    stride: rng.between(1, 3),
+  }
+}
+
+// Half of these have no periods.
+fn small_calendar(edit rng: random.Rng) -> Rules {
+  var rules = small_rules(edit rng)
+  if rng.below(2) == 0 {
+    rules.periods = List.filled_by(rng.between(1, 4), _ => small_period(edit rng, rules.length))
+  }
+
+  rules
 }
 
 fn small_limit(edit rng: random.Rng, length: Int, low: Int, high: Int) -> Limit {
@@ -125,8 +164,8 @@ fn nat(number: Int) -> Nat { Nat.from_u64(u64(number)) }
 
 test "the count, the chance and the step of dying out are the model's" (seed: u64) {
   var rng = random.new(seed)
-  for _ in 0..10 {
-    rules = small_rules(edit rng)
+  for _ in 0..20 {
+    rules = small_calendar(edit rng)
     if first_empty_step(rules) is some(step) {
       expect Sampler(rules) fails DiedOut { step }
       continue
@@ -143,8 +182,8 @@ test "the count, the chance and the step of dying out are the model's" (seed: u6
 
 test "each path that qualifies holds as many tickets as its weight" (seed: u64) {
   var rng = random.new(seed)
-  for _ in 0..4 {
-    rules = small_rules(edit rng)
+  for _ in 0..8 {
+    rules = small_calendar(edit rng)
     expected = survivors(rules, rules.length)
     if expected.is_empty() { continue }
 
@@ -162,9 +201,9 @@ type HugeLength = Int where 1 << 40 <= it < 1 << 48
 
 test "steps that no walk reaches cost nothing, whatever they ask" (seed: u64, length: HugeLength) {
   var rng = random.new(seed)
-  for _ in 0..10 {
+  for _ in 0..20 {
     // A moving limit would have to be as long as the walk.
-    var rules = small_rules(edit rng)
+    var rules = small_calendar(edit rng)
     if rules.lower is :moving(_) { rules.lower = :fixed(rng.between(-4, 0)) }
     if rules.upper is :moving(_) { rules.upper = :fixed(rng.between(0, 5)) }
 
