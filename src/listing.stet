@@ -16,10 +16,29 @@ pub spec fn moves_under(usual: [Step], periods: [Period], step: Int) -> [SpecMov
   if covers(period, step) { changed_by(period, before) } else { before }
 }
 
-pub spec fn changed_by(period: Period, _moves: [SpecMove]) -> [SpecMove] {
+pub spec fn changed_by(period: Period, moves: [SpecMove]) -> [SpecMove] {
   match period.kind {
     :instead => usable(period.steps)
+    :on_top => sums(moves, period.steps)
   }
+}
+
+// Each different sum of a move and an extra size, in the order that they first turn up.
+pub spec fn sums(moves: [SpecMove], extras: [Step]) -> [SpecMove] {
+  extra = extras.last() else return []
+  found = sums(moves, extras[..extras.size - 1])
+  if extra.weight > 0 { with_sums(found, moves, extra) } else { found }
+}
+
+pub spec fn with_sums(found: [SpecMove], moves: [SpecMove], extra: Step) -> [SpecMove] {
+  move = moves.last() else return found
+  sum = SpecMove { size: move.size + extra.size, weight: move.weight * extra.weight }
+  with_move(with_sums(found, moves[..moves.size - 1], extra), sum)
+}
+
+pub spec fn with_move(found: [SpecMove], move: SpecMove) -> [SpecMove] {
+  at = found.find_where(each => each.size == move.size) else return found + [move]
+  found.with_item_at(at, SpecMove { size: move.size, weight: found[at].weight + move.weight })
 }
 
 // The sizes that have some weight, as they're listed.

@@ -121,6 +121,9 @@ pub spec fn weight_under(usual: [Step], periods: [Period], step: Int, size: Int)
 
   match period.kind {
     :instead => size_weight(period.steps, size)
+    :on_top => period.steps.sum(
+      extra => extra.weight * weight_under(usual, earlier, step, size - extra.size)
+    )
   }
 }
 

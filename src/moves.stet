@@ -2,10 +2,14 @@
 
 import big { Nat }
 
-import ./listing { SpecMove, usable }
+import ./listing { SpecMove, sums, usable }
 import ./rules { Step }
 
-pub data Move { size: Int, weight: Nat }
+// A move may be too large for an Int, and still go from one Int to another. This has room for a
+// size from each period, however many there are.
+pub type Distance = i128 where -(1 << 120) <= it <= 1 << 120
+
+pub data Move { size: Distance, weight: Nat }
 
 pub spec fn Move.exact(self) -> SpecMove { SpecMove { size: @size, weight: @weight.value() } }
 
@@ -26,6 +30,25 @@ pub fn listed(steps: [Step]) -> List<Move> {
   }
 
   moves
+}
+
+// Returns each different sum of a move and an extra size, with the total weight of the pairs that
+// make it. Joining them here keeps the next period's work to the number of different moves.
+pub fn stacked(moves: [Move], extras: [Step]) -> List<Move> {
+  claim exact(result) == sums(exact(moves), extras)
+
+  var weights = Map<Distance, Nat>()
+  for extra in extras {
+    if extra.weight <= 0 { continue }
+
+    factor = extra.big_weight()
+    for move in moves {
+      edit weight = weights.get_or_insert(move.size + extra.size, Nat.zero())
+      weight = weight.add(move.weight.mul(factor))
+    }
+  }
+
+  weights.map((size, weight) => Move { size, weight })
 }
 
 pub fn total_weight(moves: [Move]) -> Nat {

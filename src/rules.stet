@@ -8,9 +8,10 @@ import ./meaning { has_fault, has_period_fault, is_valid, is_valid_period }
 // total of the weights, so a step of weight 0 is never taken.
 pub data Step { size: Int, weight: Int = 1 }
 
-// What a period does to the moves that a step has so far.
-pub type PeriodKind =
-  | instead  // Its sizes replace them.
+// What a period does to the moves that a step has so far. With `:instead`, its sizes replace them.
+// With `:on_top`, a move is one of them plus one of its sizes, and has the product of their
+// weights.
+pub type PeriodKind = instead | on_top
 
 // Sizes that apply at step `first`, and then at every `stride` steps up to and including `last`.
 // Steps are numbered from 1. A period may end, or even begin, after the walk does.

@@ -4,7 +4,7 @@ import big { Nat }
 
 import ./listing { moves_at, moves_under }
 import ./meaning { covers, is_valid, overall_weight, weight_between }
-import ./moves { Move, exact, listed, total_weight }
+import ./moves { Move, exact, listed, stacked, total_weight }
 import ./rules { Period, Rules }
 
 // The moves at the first few steps. It grows only as walks get further, since they may die out long
@@ -23,13 +23,7 @@ pub fn Schedule.add_step(edit self, rules: Rules) {
   proved require is_valid(rules) and @follows(rules, @steps.size)
   claim @follows(rules, old @steps.size + 1)
 
-  step = @steps.size + 1
-  var moves = listed(rules.steps)
-  for period in rules.periods {
-    if is_covered(step, period) { moves = listed(period.steps) }
-  }
-
-  @steps.push(Frozen.of(moves))
+  @steps.push(Frozen.of(apply_periods(rules, periods_in_effect(rules, @steps.size + 1))))
 }
 
 // Returns the moves at a step. The first is step 1.
@@ -57,6 +51,34 @@ fn Schedule.multiply_totals(self, rules: Rules, from: Int, to: Int) -> Nat {
 
   middle = (from + to) / 2
   @multiply_totals(rules, from, middle).mul(@multiply_totals(rules, middle, to))
+}
+
+// Returns the indexes of the periods that decide a step's moves. Those that a later one replaces
+// are left out, since their sums could be far too many to work out.
+fn periods_in_effect(rules: Rules, step: Int) -> List<Int> {
+  proved require is_valid(rules)
+
+  var indexes = List<Int>()
+  for index, period in rules.periods {
+    if not is_covered(step, period) { continue }
+    if period.kind is :instead { indexes.clear() }
+    indexes.push(index)
+  }
+
+  indexes
+}
+
+fn apply_periods(rules: Rules, indexes: [Int]) -> List<Move> {
+  var moves = listed(rules.steps)
+  for index in indexes {
+    period = rules.periods[index]
+    moves = match period.kind {
+      :instead => listed(period.steps)
+      :on_top => stacked(moves, period.steps)
+    }
+  }
+
+  moves
 }
 
 fn is_covered(step: Int, period: Period) -> Bool {

@@ -98,3 +98,107 @@ test "a size that's listed twice keeps both of its places among the tickets" {
     expect sampler.path_for(Nat.from_u64(u64(ticket))) == [0, step.size]
   }
 }
+
+fn on_top(steps: [Step]) -> Period { Period { kind: :on_top, steps, first: 1 } }
+
+test "a day's sales and a delivery are one move, and the limits see only where it ends" {
+  rules = Rules {
+    steps: weighted([(-2, 1), (-1, 3)]),
+    periods: [Period { ..on_top(weighted([(3, 2), (4, 1)])), last: 1 }],
+    length: 2,
+    lower: :fixed(0),
+    upper: :fixed(2),
+  }
+
+  expect tickets_of(rules) == [([0, 1, 0], 6), ([0, 2, 0], 7), ([0, 2, 1], 21)]
+  expect total_of(rules) == "34" and chance_of(rules) == "17/24"
+}
+
+test "the peak and the lead changes see only where a whole move ends" {
+  periods: List<Period> = [on_top(plain([9])), on_top(plain([-5]))]
+  rules = Rules { steps: plain([-4]), periods, length: 2, start: 1, peak: 1, lead_changes: 0 }
+  expect tickets_of(rules) == [([1, 1, 1], 1)]
+}
+
+test "a holiday cancels a delivery only if it's listed after it" {
+  delivery = Period { ..on_top(plain([5])), stride: 3 }
+  holiday = Period { kind: :instead, steps: plain([0]), first: 4, last: 5 }
+  rules = Rules { steps: plain([-1]), length: 7 }
+  expect tickets_of(Rules { ..rules, periods: [delivery, holiday] })
+    == [([0, 4, 3, 2, 2, 2, 1, 5], 1)]
+  expect tickets_of(Rules { ..rules, periods: [holiday, delivery] })
+    == [([0, 4, 3, 2, 7, 7, 6, 10], 1)]
+}
+
+test "sums get their tickets in the order that they first turn up" {
+  rules = Rules { steps: plain([1, 0]), periods: [on_top(plain([10, 0, 11]))], length: 1 }
+  expect tickets_of(rules) == [([0, 11], 2), ([0, 10], 1), ([0, 1], 1), ([0, 0], 1), ([0, 12], 1)]
+}
+
+test "a shop that's sent too little is told so at once" {
+  rules = Rules {
+    steps: plain([-2, -1]),
+    periods: [Period { kind: :on_top, steps: plain([4]), first: 3, stride: 7 }],
+    length: 1_000_000_000_000,
+    start: 5,
+    lower: :fixed(0),
+  }
+
+  expect Sampler(rules) fails DiedOut { step: 14 }
+}
+
+test "weights stay exact, however large they get" {
+  steps = weighted([(0, 1 << 62), (1, 1 << 62)])
+  rules = Rules { steps, periods: [on_top(steps)], length: 1, end: :exactly(1) }
+  expect Sampler(rules).total_weight() == Nat.from_u64(1).shl(125) and chance_of(rules) == "1/2"
+}
+
+test "forty suppliers make 41 moves, and not 2^40" {
+  periods = List.filled(40, on_top(plain([0, 1])))
+  expect total_of(Rules { steps: plain([0]), periods, length: 1, end: :exactly(20) })
+    == "137846528820"
+}
+
+// Together, these have 2^40 different sums.
+fn costly_periods(first: Int, weight: Int = 1) -> List<Period> {
+  List.filled_by(40, bit => Period { ..on_top(weighted([(0, 1), (1 << bit, weight)])), first })
+}
+
+test "sums that no walk can use are never worked out" {
+  falling = Rules { steps: plain([-1]), length: 3 }
+  holiday = Period { kind: :instead, steps: plain([0]), first: 1 }
+  expect total_of(Rules { ..falling, periods: costly_periods(1) + [holiday] }) == "1"
+  expect total_of(Rules { ..falling, periods: costly_periods(1, weight: 0) }) == "1"
+  expect chance_of(Rules { ..falling, periods: costly_periods(4) }) == "1/1"
+  expect Sampler(Rules { ..falling, periods: costly_periods(3), lower: :fixed(-1) }) fails DiedOut {
+    step: 2,
+  }
+}
+
+test "a shop's year keeps to its calendar" {
+  sampler = Sampler(Rules {
+    steps: weighted([(-3, 2), (-2, 3), (-1, 3), (0, 2)]),
+    periods: [
+      Period { kind: :instead, steps: weighted([(-4, 1), (-3, 2), (-2, 1)]), first: 335 },
+      Period { kind: :instead, steps: plain([0]), first: 7, stride: 7 },
+      Period { kind: :on_top, steps: weighted([(0, 1), (10, 8), (20, 1)]), first: 1, stride: 7 },
+      Period { kind: :instead, steps: plain([0]), first: 358, last: 359 },
+    ],
+    length: 365,
+    start: 30,
+    lower: :fixed(0),
+    upper: :fixed(80),
+    end: :at_least(10),
+  })
+
+  expect sampler.chance().to_float().to_fixed(6) == "0.180232"
+
+  var rng = random.new(1)
+  for _ in 0..200 {
+    stock = sampler.draw(edit rng)
+    for day in 1..=365 {
+      if day % 7 == 0 or day == 358 or day == 359 { expect stock[day] == stock[day - 1] }
+      if day % 7 != 1 { expect stock[day] <= stock[day - 1] }
+    }
+  }
+}

@@ -14,9 +14,21 @@ fn covers(period: Period, step: Int) -> Bool {
   covered == step and step <= (period.last else step)
 }
 
+// Lists every combination, without joining those that have the same sum.
 fn choices(rules: Rules, step: Int) -> List<Step> {
   var found = copy rules.steps
-  for period in rules.periods.filter(period => covers(period, step)) { found = period.steps }
+  for period in rules.periods.filter(period => covers(period, step)) {
+    found = match period.kind {
+      :instead => period.steps
+      :on_top => found.flat_map(base => {
+        period.steps.map(top => Step {
+          size: base.size + top.size,
+          weight: base.weight * top.weight,
+        })
+      })
+    }
+  }
+
   found.filter(choice => choice.weight > 0)
 }
 
@@ -124,7 +136,7 @@ fn small_steps(edit rng: random.Rng, fewest: Int) -> List<Step> {
 fn small_period(edit rng: random.Rng, length: Int) -> Period {
   first = rng.between(1, length + 2)
   Period {
-    kind: :instead,
+    kind: if rng.below(3) == 0 { :instead } else { :on_top },
     steps: small_steps(edit rng, 0),
     first,
     last: if rng.below(2) == 0 { first + rng.between(0, 4) } else { none },
@@ -139,7 +151,19 @@ fn small_calendar(edit rng: random.Rng) -> Rules {
     rules.periods = List.filled_by(rng.between(1, 4), _ => small_period(edit rng, rules.length))
   }
 
+  while is_too_heavy(rules) { _ = rules.periods.pop() }
   rules
+}
+
+// The tests try every ticket, so a calendar may have no more than the heaviest rules without one.
+fn is_too_heavy(rules: Rules) -> Bool {
+  var whole = 1
+  for step in 1..=rules.length {
+    whole *= choices(rules, step).sum(choice => choice.weight)
+    if whole > 6.pow(6) { return true }
+  }
+
+  false
 }
 
 fn small_limit(edit rng: random.Rng, length: Int, low: Int, high: Int) -> Limit {
