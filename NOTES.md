@@ -26,5 +26,5 @@ There are none.
 - Limits that cross, and a `:between` whose ends are reversed, aren't bad rules. They're impossible ones, and give `DiedOut`.
 - These are `BadRules`: a length that's negative or too long for a list, a negative weight, no step with any weight, a moving limit of the wrong size, a checkpoint outside the walk, a negative number of lead changes, and a usual size that would leave the range of an Int if it were taken every time.
 - A step's moves are the usual sizes, changed by each period that covers it, in the order listed. One kind replaces the moves so far, and the other adds one of its sizes to each, multiplying the weights. The other rules see only the position after the whole move.
-- A period is bad, even if it covers no step of the walk, if it has a first step or a stride below 1, a last step before its first, a negative weight, or no size with any weight. The fault names the first bad period, by its index from 0. The usual sizes are checked even if periods replace them at every step.
+- A period is bad, even if it covers no step of the walk, if it has a first step or a stride below 1, a last step before its first, a negative weight, or no size with any weight. The fault names the period by its index from 0. The usual sizes are checked even if periods replace them at every step.
 - Tickets go to the sizes in the order that they're listed, so the same rules and seed give the same paths. Under a period on top, the moves are in the order that their sums first turn up: its first size with each move so far, then its second, and so on.

@@ -17,6 +17,7 @@ pub spec fn is_valid(rules: Rules) -> Bool {
     and (every checkpoint in rules.checkpoints { 0 <= checkpoint.step <= rules.length })
     and (if rules.lead_changes is some(count) { count >= 0 })
     and (every period in rules.periods { is_valid_period(period) })
+    and is_within_int(rules, rules.periods)
 }
 
 pub spec fn is_valid_period(period: Period) -> Bool {
@@ -43,6 +44,9 @@ pub spec fn has_fault(rules: Rules, fault: BadRules) -> Bool {
     :negative_lead_changes(count) => rules.lead_changes == some(count) and count < 0
     :bad_period(index, period_fault) =>
       rules.periods.get(index) is some(period) and has_period_fault(period, period_fault)
+    :period_overflow(index) => 0 <= index < rules.periods.size
+      and is_within_int(rules, rules.periods[..index])
+      and not is_within_int(rules, rules.periods[..index + 1])
   }
 }
 
@@ -61,6 +65,36 @@ spec fn has_size(limit: Limit, size: Int) -> Bool {
 }
 
 pub spec fn fits_int(number: Int) -> Bool { Int.min_value() <= number <= Int.max_value() }
+
+// README's cautious rule for overflow, for a calendar of these periods.
+pub spec fn is_within_int(rules: Rules, periods: [Period]) -> Bool {
+  fits_int(rules.start + farthest(rules.steps, periods, rules.length, 1))
+    and fits_int(rules.start - farthest(rules.steps, periods, rules.length, -1))
+}
+
+// How far a walk would go in one direction, which is 1 or -1, if at each of `time` steps it took
+// the longest usual size and also the longest size of every period that covers the step.
+pub spec fn farthest(usual: [Step], periods: [Period], time: Int, direction: Int) -> Int {
+  time * longest(usual, direction)
+    + periods.sum(period => times_covered(period, time) * longest(period.steps, direction))
+}
+
+// It's 0 if no size that has weight goes that way.
+pub spec fn longest(steps: [Step], direction: Int) -> Int {
+  claim result >= 0
+
+  step = steps.last() else return 0
+  others = longest(steps[..steps.size - 1], direction)
+  if step.weight > 0 { max(others, direction * step.size) } else { others }
+}
+
+// How many of the first `time` steps a period covers.
+pub spec fn times_covered(period: Period, time: Int) -> Int {
+  claim 0 <= result <= max(time, 0)
+
+  if time <= 0 { return 0 }
+  times_covered(period, time - 1) + if covers(period, time) { 1 } else { 0 }
+}
 
 // Whether a path meets all of the rules.
 pub spec fn qualifies(rules: Rules, path: [Int]) -> Bool {

@@ -2,7 +2,10 @@
 
 import big { Nat }
 
-import ./meaning { has_fault, has_period_fault, is_valid, is_valid_period }
+import ./meaning {
+  has_fault, farthest, has_period_fault, is_valid, is_valid_period, is_within_int, longest,
+  times_covered,
+}
 
 // A move that a walk may make. An unconstrained walk makes it with a chance of its weight over the
 // total of the weights, so a step of weight 0 is never taken.
@@ -64,6 +67,7 @@ pub type BadRules =
   | checkpoint_outside_walk(Int)
   | negative_lead_changes(Int)
   | bad_period(Int, PeriodFault)  // This has the period's index in `periods`, which starts at 0.
+  | period_overflow(Int)          // This is the index of the first period that there's no room for.
 
 pub type PeriodFault =
   | bad_first(Int)
@@ -85,6 +89,7 @@ BadRules is Shown {
         "a checkpoint is at step {step}, which the walk doesn't have"
       :negative_lead_changes(count) => "the lead can't change {count} times"
       :bad_period(index, fault) => "in periods[{index}], {fault}"
+      :period_overflow(index) => "the sizes of periods[{index}] could take a position out of an Int"
     }
   }
 }
@@ -130,6 +135,45 @@ internal fn Rules.validate(self) fails BadRules {
   for index, period in @periods {
     if period.fault() is some(fault) { fail :bad_period(index, fault) }
   }
+
+  if @first_overflow() is some(index) { fail :period_overflow(index) }
+}
+
+// Returns the first period that could take a walk out of an Int, together with the usual sizes and
+// the periods before it. This is cautious: it takes every period to be on top, and none to cancel
+// another.
+fn Rules.first_overflow(self) -> Int? {
+  var high = @start + i128(@length) * longest_step(@steps, 1)
+  var low = @start - i128(@length) * longest_step(@steps, -1)
+  for index, period in @periods {
+    times = period.count_covered(@length)
+    high += times * longest_step(period.steps, 1)
+    low -= times * longest_step(period.steps, -1)
+    if Int.of(high) is none or Int.of(low) is none { return index }
+  }
+
+  none
+}
+
+// Returns how far one of these steps can go up, if `direction` is 1, or down, if it's -1.
+fn longest_step(steps: [Step], direction: Int) -> i128 {
+  claim result == longest(steps, direction)
+
+  var found: i128 = 0
+  for step in steps {
+    if step.weight > 0 { found = max(found, i128(direction) * step.size) }
+  }
+
+  found
+}
+
+// Returns how many steps it covers, in a walk of this length.
+fn Period.count_covered(self, length: Int) -> Int {
+  proved require is_valid_period(self) and length >= 0
+  claim result == times_covered(self, length)
+
+  end = min(@last else length, length)
+  if end < @first { 0 } else { (end - @first) / @stride + 1 }
 }
 
 fn Period.fault(self) -> PeriodFault? {

@@ -124,3 +124,28 @@ test "a period's refusal says which period, and what's wrong" {
   expect complaint(:negative_weight(Step { size: 7 }))
     == "in periods[2], the step of size 7 has a negative weight"
 }
+
+// It covers steps 2, 5 and 8 of a walk of ten.
+fn thrice(kind: PeriodKind, size: Int) -> Period {
+  Period { kind, steps: [Step { size }], first: 2, last: 99, stride: 3 }
+}
+
+test "a period needs room for its longest size at each step that it covers" {
+  kind = each(PeriodKind.all)
+  (direction, edge) = each((1, Int.max_value()), (-1, Int.min_value()))
+  periods: List<Period> = [thrice(kind, direction * 100), thrice(kind, direction * 1000)]
+  rules = Rules { ..coin(), length: 10, periods }
+  expect Rules { ..rules, start: edge - direction * 3310 }.validate() succeeds
+  expect Rules { ..rules, start: edge - direction * 3309 }.validate() fails :period_overflow(1)
+  expect Rules { ..rules, start: edge - direction * 309 }.validate() fails :period_overflow(0)
+  expect "{BadRules.period_overflow(1)}"
+    == "the sizes of periods[1] could take a position out of an Int"
+}
+
+test "a period's size can't overflow if it has no weight, or comes after the walk" {
+  huge = each(Int.max_value(), Int.min_value())
+  steps: List<Step> = [Step { size: 0 }, Step { size: huge, weight: 0 }]
+  expect with_period(Period { kind: :on_top, steps, first: 1 }).validate() succeeds
+  expect with_period(Period { kind: :on_top, steps: [Step { size: huge }], first: 3 })
+    .validate() succeeds
+}

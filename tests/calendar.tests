@@ -202,3 +202,17 @@ test "a shop's year keeps to its calendar" {
     }
   }
 }
+
+test "a move may be too large for an Int, if the positions aren't" {
+  (least, most) = (Int.min_value(), Int.max_value())
+  periods: List<Period> = [on_top(plain([most])), on_top(plain([1]))]
+  rules = Rules { steps: plain([most]), periods, length: 1, start: least }
+  expect tickets_of(rules) == [([least, most], 1)]
+  expect Sampler(Rules { ..rules, start: least + 1 }) fails :period_overflow(1)
+}
+
+test "one huge delivery doesn't make a long walk overflow" {
+  delivery = Period { ..on_top(plain([1 << 62])), first: 9, last: 9 }
+  rules = Rules { steps: plain([-1]), periods: [delivery], length: 1 << 40, lower: :fixed(-5) }
+  expect Sampler(rules) fails DiedOut { step: 6 }
+}
