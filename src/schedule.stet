@@ -8,22 +8,27 @@ import ./moves { Move, exact, listed, stacked, total_weight }
 import ./rules { Period, Rules }
 
 // The moves at the first few steps. It grows only as walks get further, since they may die out long
-// before their length.
-pub type Schedule { steps: List<Frozen<List<Move>>> }
+// before their length. Steps that have the same periods in effect share one list, which `known`
+// finds by those periods' indexes.
+pub type Schedule { steps: List<SharedMoves>, known: Map<List<Int>, SharedMoves> }
+
+type SharedMoves = Frozen<List<Move>>
 
 // Whether it has the right moves for this many steps.
 pub spec fn Schedule.follows(self, rules: Rules, count: Int) -> Bool {
   @steps.size == count and every time, moves in @steps { exact(moves) == moves_at(rules, time + 1) }
 }
 
-pub fn Schedule.new() -> Schedule { Schedule { steps: [] } }
+pub fn Schedule.new() -> Schedule { Schedule { steps: [], known: Map() } }
 
 // Works out the moves at the next step.
 pub fn Schedule.add_step(edit self, rules: Rules) {
   proved require is_valid(rules) and @follows(rules, @steps.size)
   claim @follows(rules, old @steps.size + 1)
 
-  @steps.push(Frozen.of(apply_periods(rules, periods_in_effect(rules, @steps.size + 1))))
+  indexes = periods_in_effect(rules, @steps.size + 1)
+  if not @known.has(indexes) { @known[indexes] = Frozen.of(apply_periods(rules, indexes)) }
+  @steps.push(@known[indexes])
 }
 
 // Returns the moves at a step. The first is step 1.
