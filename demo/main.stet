@@ -2,7 +2,7 @@
 // something impossible.
 
 import random
-import walks { Checkpoint, DiedOut, Rules, Sampler, Step }
+import walks { Checkpoint, DiedOut, Period, Rules, Sampler, Step }
 
 // Most days sell a unit or two, and now and then five arrive. The stock never goes negative, and a
 // third of the shelf is given up after day 30.
@@ -24,15 +24,20 @@ fn stock_level() -> Rules {
   }
 }
 
-// The position is the home side's lead. They're well behind with ten scores to go, and still win.
+// The position is the home side's lead. They have the odd turns and the visitors have the even
+// ones, and a turn scores up to three. They're well behind with ten turns to go, and still win.
 fn comeback() -> Rules {
+  home: List<Step> = [
+    Step { size: 0, weight: 2 },
+    Step { size: 1, weight: 3 },
+    Step { size: 2, weight: 2 },
+    Step { size: 3, weight: 1 },
+  ]
+
+  visitors = home.map(score => Step { ..score, size: -score.size })
   Rules {
-    steps: [
-      Step { size: -2, weight: 1 },
-      Step { size: -1, weight: 3 },
-      Step { size: 1, weight: 3 },
-      Step { size: 2, weight: 1 },
-    ],
+    steps: home,
+    periods: [Period { kind: :instead, steps: visitors, first: 2, stride: 2 }],
     length: 60,
     lower: :fixed(-6),
     upper: :fixed(6),
@@ -66,8 +71,8 @@ fn print_chart(path: [Int]) {
 fn main() {
   var rng = random.new(2027)
   show("A stock level that fills the shelf, and sells out on day 45", stock_level(), edit rng)
-  show("A close game with six lead changes and a comeback", comeback(), edit rng)
+  show("A close game in turns, with six lead changes and a comeback", comeback(), edit rng)
 
   rout = Rules { ..comeback(), checkpoints: [Checkpoint { step: 2, target: :at_most(-5) }] }
-  show("A game that's five points down after two scores", rout, edit rng)
+  show("A game that's five points down after two turns", rout, edit rng)
 }
