@@ -1,16 +1,35 @@
 // Lists the moves at a step, in the order that tickets go to them. None of this is compiled.
 
-import ./meaning { covers }
+part proofs/listing
+
+import ./meaning {
+  covers, is_move, is_valid, is_valid_period, longest, move_weight, size_weight, weight_under,
+}
 import ./rules { Period, Rules, Step }
 
 // A move, with no limit on its size or its weight.
 pub spec data SpecMove { size: Int, weight: Int }
 
 pub spec fn moves_at(rules: Rules, step: Int) -> [SpecMove] {
+  claim have_weights(result)
+
   moves_under(rules.steps, rules.periods, step)
 }
 
+// The list has just the moves that the calendar allows at that step, with the weights that it
+// gives.
+pub proof fn moves_are_listed(rules: Rules, step: Int, size: Int) {
+  require is_valid(rules)
+  claim listed_weight(moves_at(rules, step), size) == move_weight(rules, step, size)
+  claim is_move(rules, step, size) == any move in moves_at(rules, step) { move.size == size }
+
+  periods_give_weights(rules.steps, rules.periods, step, size)
+  listed_has_weight(moves_at(rules, step), size)
+}
+
 pub spec fn moves_under(usual: [Step], periods: [Period], step: Int) -> [SpecMove] {
+  claim have_weights(result)
+
   period = periods.last() else return usable(usual)
   before = moves_under(usual, periods[..periods.size - 1], step)
   if covers(period, step) { changed_by(period, before) } else { before }
@@ -25,15 +44,22 @@ pub spec fn changed_by(period: Period, moves: [SpecMove]) -> [SpecMove] {
 
 // Each different sum of a move and an extra size, in the order that they first turn up.
 pub spec fn sums(moves: [SpecMove], extras: [Step]) -> [SpecMove] {
+  claim if have_weights(moves) { have_weights(result) }
+
   extra = extras.last() else return []
   found = sums(moves, extras[..extras.size - 1])
   if extra.weight > 0 { with_sums(found, moves, extra) } else { found }
 }
 
 pub spec fn with_sums(found: [SpecMove], moves: [SpecMove], extra: Step) -> [SpecMove] {
+  claim if have_weights(found) and have_weights(moves) and extra.weight > 0 { have_weights(result) }
+
   move = moves.last() else return found
-  sum = SpecMove { size: move.size + extra.size, weight: move.weight * extra.weight }
-  with_move(with_sums(found, moves[..moves.size - 1], extra), sum)
+  with_move(with_sums(found, moves[..moves.size - 1], extra), sum_of(move, extra))
+}
+
+pub spec fn sum_of(move: SpecMove, extra: Step) -> SpecMove {
+  SpecMove { size: move.size + extra.size, weight: move.weight * extra.weight }
 }
 
 pub spec fn with_move(found: [SpecMove], move: SpecMove) -> [SpecMove] {
@@ -43,6 +69,8 @@ pub spec fn with_move(found: [SpecMove], move: SpecMove) -> [SpecMove] {
 
 // The sizes that have some weight, as they're listed.
 pub spec fn usable(steps: [Step]) -> [SpecMove] {
+  claim have_weights(result)
+
   last = steps.last() else return []
   before = usable(steps[..steps.size - 1])
   if last.weight > 0 {
@@ -50,6 +78,10 @@ pub spec fn usable(steps: [Step]) -> [SpecMove] {
   } else {
     before
   }
+}
+
+pub spec fn have_weights(moves: [SpecMove]) -> Bool {
+  every move in moves { move.weight > 0 }
 }
 
 // The weight of a move of this size, which may be listed more than once.

@@ -82,6 +82,7 @@ pub spec fn farthest(usual: [Step], periods: [Period], time: Int, direction: Int
 // It's 0 if no size that has weight goes that way.
 pub spec fn longest(steps: [Step], direction: Int) -> Int {
   claim result >= 0
+  claim if direction == 1 or direction == -1 { result <= 1 << 63 }
 
   step = steps.last() else return 0
   others = longest(steps[..steps.size - 1], direction)

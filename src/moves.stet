@@ -2,7 +2,7 @@
 
 import big { Nat }
 
-import ./listing { SpecMove, sums, usable }
+import ./listing { SpecMove, are_between, sum_of, sums, usable, with_move, with_sums }
 import ./rules { Step }
 
 // A move may be too large for an Int, and still go from one Int to another. This has room for a
@@ -35,20 +35,30 @@ pub fn listed(steps: [Step]) -> List<Move> {
 // Returns each different sum of a move and an extra size, with the total weight of the pairs that
 // make it. Joining them here keeps the next period's work to the number of different moves.
 pub fn stacked(moves: [Move], extras: [Step]) -> List<Move> {
+  proved require are_between(exact(moves), -(1 << 119), 1 << 119)
   claim exact(result) == sums(exact(moves), extras)
 
   var weights = Map<Distance, Nat>()
-  for extra in extras {
+  for done, extra in extras {
+    invariant entries(weights) == sums(exact(moves), extras[..done])
+
     if extra.weight <= 0 { continue }
 
     factor = extra.big_weight()
-    for move in moves {
+    spec found = entries(weights)
+    for at, move in moves {
+      invariant entries(weights) == with_sums(found, exact(moves)[..at], extra)
+
       edit weight = weights.get_or_insert(move.size + extra.size, Nat.zero())
       weight = weight.add(move.weight.mul(factor))
     }
   }
 
   weights.map((size, weight) => Move { size, weight })
+}
+
+spec fn entries(weights: Map<Distance, Nat>) -> [SpecMove] {
+  weights.entry_list().map(entry => SpecMove { size: entry.key, weight: entry.value.value() })
 }
 
 pub fn total_weight(moves: [Move]) -> Nat {

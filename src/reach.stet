@@ -3,7 +3,7 @@
 part proofs/reach
 
 import ./course { Course, State, advance_follows_path, prefix_survives, state_matches_path }
-import ./listing { moves_at }
+import ./listing { moves_are_listed, moves_at }
 import ./meaning { Walk, can_last, dies_out_at, extended, survives }
 import ./moves { Move, exact }
 import ./rules { Rules }

@@ -1,10 +1,12 @@
 // What a caller asks of a walk, and which requests make no sense.
 
+part proofs/rules
+
 import big { Nat }
 
 import ./meaning {
-  has_fault, farthest, has_period_fault, is_valid, is_valid_period, is_within_int, longest,
-  times_covered,
+  farthest, fits_int, has_fault, has_period_fault, is_valid, is_valid_period, is_within_int,
+  longest, times_covered,
 }
 
 // A move that a walk may make. An unconstrained walk makes it with a chance of its weight over the
@@ -117,8 +119,8 @@ internal fn Rules.validate(self) fails BadRules {
     if step.weight < 0 { fail :negative_weight(step) }
 
     // Walks that left the range of an Int would be missing from the count.
-    farthest = i128(@length) * step.size + @start
-    if step.weight > 0 and Int.of(farthest) is none { fail :position_overflow(step) }
+    position = i128(@length) * step.size + @start
+    if step.weight > 0 and Int.of(position) is none { fail :position_overflow(step) }
   }
 
   if not @steps.any(step => step.weight > 0) { fail :no_steps }
@@ -136,6 +138,7 @@ internal fn Rules.validate(self) fails BadRules {
     if period.fault() is some(fault) { fail :bad_period(index, fault) }
   }
 
+  proof usual_sizes_fit(@steps, @start, @length)
   if @first_overflow() is some(index) { fail :period_overflow(index) }
 }
 
@@ -143,9 +146,23 @@ internal fn Rules.validate(self) fails BadRules {
 // the periods before it. This is cautious: it takes every period to be on top, and none to cancel
 // another.
 fn Rules.first_overflow(self) -> Int? {
+  proved require 0 <= @length < Size.max_items() and is_within_int(self, [])
+  proved require every period in @periods { is_valid_period(period) }
+  claim (result is none) == is_within_int(self, @periods)
+  claim if result is some(index) {
+    0 <= index < @periods.size
+      and is_within_int(self, @periods[..index])
+      and not is_within_int(self, @periods[..index + 1])
+  }
+
   var high = @start + i128(@length) * longest_step(@steps, 1)
   var low = @start - i128(@length) * longest_step(@steps, -1)
   for index, period in @periods {
+    invariant high == @start + farthest(@steps, @periods[..index], @length, 1) and fits_int(high)
+    invariant low == @start - farthest(@steps, @periods[..index], @length, -1) and fits_int(low)
+
+    proof periods_add_distance(self, index + 1, 1)
+    proof periods_add_distance(self, index + 1, -1)
     times = period.count_covered(@length)
     high += times * longest_step(period.steps, 1)
     low -= times * longest_step(period.steps, -1)
@@ -160,7 +177,9 @@ fn longest_step(steps: [Step], direction: Int) -> i128 {
   claim result == longest(steps, direction)
 
   var found: i128 = 0
-  for step in steps {
+  for at, step in steps {
+    invariant found == longest(steps[..at], direction)
+
     if step.weight > 0 { found = max(found, i128(direction) * step.size) }
   }
 
@@ -172,6 +191,7 @@ fn Period.count_covered(self, length: Int) -> Int {
   proved require is_valid_period(self) and length >= 0
   claim result == times_covered(self, length)
 
+  proof covered_by_strides(self, length)
   end = min(@last else length, length)
   if end < @first { 0 } else { (end - @first) / @stride + 1 }
 }

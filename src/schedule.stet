@@ -1,8 +1,13 @@
 // Works out the moves at each step from the calendar, and keeps them.
 
+part proofs/schedule
+
 import big { Nat }
 
-import ./listing { moves_at, moves_under }
+import ./listing {
+  SpecMove, are_between, changed_by, moves_at, moves_under, sums_are_between, usable,
+  usable_is_between,
+}
 import ./meaning { covers, is_valid, overall_weight, weight_between }
 import ./moves { Move, exact, listed, stacked, total_weight }
 import ./rules { Period, Rules }
@@ -16,7 +21,9 @@ type SharedMoves = Frozen<List<Move>>
 
 // Whether it has the right moves for this many steps.
 pub spec fn Schedule.follows(self, rules: Rules, count: Int) -> Bool {
-  @steps.size == count and every time, moves in @steps { exact(moves) == moves_at(rules, time + 1) }
+  @steps.size == count
+    and (every time, moves in @steps { exact(moves) == moves_at(rules, time + 1) })
+    and every indexes, moves in @known { exact(moves) == applied(rules, indexes) }
 }
 
 pub fn Schedule.new() -> Schedule { Schedule { steps: [], known: Map() } }
@@ -48,13 +55,18 @@ pub fn Schedule.unconstrained_weight(self, rules: Rules) -> Nat {
 
 // This goes by halves, since a step at a time would take the square of the length.
 fn Schedule.multiply_totals(self, rules: Rules, from: Int, to: Int) -> Nat {
-  proved require @follows(rules, rules.length) and 0 <= from < to <= rules.length
+  require 0 <= from < to <= rules.length
+  proved require @follows(rules, rules.length)
   decreases to - from
   claim result.value() == weight_between(rules, from, to)
 
-  if to - from == 1 or rules.periods.is_empty() { return total_weight(@at(to)).pow(to - from) }
+  if to - from == 1 or rules.periods.is_empty() {
+    proof equal_totals_make_a_power(rules, from, to)
+    return total_weight(@at(to)).pow(to - from)
+  }
 
   middle = (from + to) / 2
+  proof halves_multiply(rules, from, middle, to)
   @multiply_totals(rules, from, middle).mul(@multiply_totals(rules, middle, to))
 }
 
@@ -62,9 +74,13 @@ fn Schedule.multiply_totals(self, rules: Rules, from: Int, to: Int) -> Nat {
 // are left out, since their sums could be far too many to work out.
 fn periods_in_effect(rules: Rules, step: Int) -> List<Int> {
   proved require is_valid(rules)
+  claim applied(rules, result) == moves_at(rules, step)
+  claim every index in result { 0 <= index < rules.periods.size }
 
   var indexes = List<Int>()
   for index, period in rules.periods {
+    invariant applied(rules, indexes) == moves_under(rules.steps, rules.periods[..index], step)
+
     if not is_covered(step, period) { continue }
     if period.kind is :instead { indexes.clear() }
     indexes.push(index)
@@ -74,8 +90,14 @@ fn periods_in_effect(rules: Rules, step: Int) -> List<Int> {
 }
 
 fn apply_periods(rules: Rules, indexes: [Int]) -> List<Move> {
+  proved require every index in indexes { 0 <= index < rules.periods.size }
+  claim exact(result) == applied(rules, indexes)
+
   var moves = listed(rules.steps)
-  for index in indexes {
+  for at, index in indexes {
+    invariant exact(moves) == applied(rules, indexes[..at])
+
+    proof applied_is_between(rules, indexes[..at])
     period = rules.periods[index]
     moves = match period.kind {
       :instead => listed(period.steps)

@@ -2,7 +2,7 @@
 
 part proofs/tickets
 
-import ./listing { SpecMove, listed_weight, moves_at }
+import ./listing { SpecMove, have_weights, listed_weight, moves_are_listed, moves_at }
 import ./meaning {
   Walk, can_last, extended, is_valid, path_weight, qualifies, qualifying_weight, weight_after,
   weight_from, weight_through,

@@ -23,41 +23,6 @@ spec fn describes(rules: Rules, state: State, path: [Int]) -> Bool {
     and (if rules.peak is some(peak) { state.has_touched_peak == path.has(peak) })
 }
 
-// A walk could go on to its end with any one step, and still be within an Int.
-proof fn has_room(rules: Rules, path: [Int], step: Step) {
-  require is_valid(rules), is_walk(rules, path), rules.steps.has(step), step.weight > 0
-  decreases path.size
-  claim fits_int(path[path.size - 1])
-  claim fits_int(path[path.size - 1] + (rules.length + 1 - path.size) * step.size)
-
-  if path.size > 1 {
-    before = path[..path.size - 1]
-    size = path[path.size - 1] - path[path.size - 2]
-    if rules.steps.first_where(each => each.size == size and each.weight > 0) is some(last) {
-      has_room(rules, before, step)
-      has_room(rules, before, last)
-      between_ends(path[path.size - 2], rules.length + 1 - path.size, size, step.size)
-    }
-  }
-}
-
-proof fn between_ends(from: Int, count: Int, one: Int, other: Int) {
-  require count >= 0,
-    fits_int(from),
-    fits_int(from + (count + 1) * one),
-    fits_int(from + (count + 1) * other)
-  claim fits_int(from + one) and fits_int(from + one + count * other)
-
-  prove if one >= other { count * one >= count * other } else { count * one <= count * other }
-}
-
-proof fn walk_fits(rules: Rules, path: [Int]) {
-  require is_valid(rules), is_walk(rules, path)
-  claim fits_int(path[path.size - 1])
-
-  if rules.steps.first_where(step => step.weight > 0) is some(step) { has_room(rules, path, step) }
-}
-
 // Judging a walk one step at a time agrees with judging its whole path.
 pub proof fn state_matches_path(course: Course, path: [Int]) {
   require is_walk(course.rules, path)
@@ -92,6 +57,7 @@ pub proof fn advance_follows_path(course: Course, path: [Int], state: State, mov
   }
 
   longer = extended(path, move)
+  moves_are_listed(course.rules, path.size, move.size)
   walk_fits(course.rules, longer)
   state_matches_path(course, path)
 }

@@ -70,6 +70,7 @@ proof fn survivor_is_listed(course: Course, layers: [List<State>], path: [Int]) 
   if time > 0 {
     before = path[..time]
     survivor_is_listed(course, layers, before)
+    moves_are_listed(course.rules, time, path[time] - path[time - 1])
   }
 }
 

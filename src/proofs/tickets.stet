@@ -21,10 +21,6 @@ proof fn tally_is_count(rules: Rules, goal: [Int], count: Int) {
   if count > 0 { tally_is_count(rules, goal, count - 1) }
 }
 
-spec fn have_weights(moves: [SpecMove]) -> Bool {
-  every move in moves { move.weight >= 0 }
-}
-
 proof fn weights_are_not_negative(rules: Rules, path: [Int], moves: [SpecMove]) {
   require is_valid(rules), every move in moves { move.weight >= 0 }
   decreases (max(rules.length + 1 - path.size, 0), moves.size)
@@ -111,6 +107,9 @@ proof fn tally_after(rules: Rules, path: [Int], goal: [Int]) {
     == if can_become(rules, path, goal) { weight_from(rules, goal, path.size) } else { 0 }
 
   if path.size <= rules.length { tally_through(rules, path, moves_at(rules, path.size), goal) }
+  if path.size < goal.size {
+    moves_are_listed(rules, path.size, goal[path.size] - goal[path.size - 1])
+  }
 }
 
 proof fn tally_through(rules: Rules, path: [Int], moves: [SpecMove], goal: [Int]) {

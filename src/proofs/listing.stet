@@ -1,0 +1,116 @@
+// Why the list has the weights that the calendar gives, and how long its moves can be.
+
+part of listing
+
+proof fn usable_has_weights(steps: [Step], size: Int) {
+  require every step in steps { step.weight >= 0 }
+  decreases steps.size
+  claim listed_weight(usable(steps), size) == size_weight(steps, size)
+
+  if steps.size > 0 { usable_has_weights(steps[..steps.size - 1], size) }
+}
+
+proof fn with_move_adds(found: [SpecMove], move: SpecMove, size: Int) {
+  claim listed_weight(with_move(found, move), size)
+    == listed_weight(found, size) + if move.size == size { move.weight } else { 0 }
+}
+
+proof fn with_sums_adds(found: [SpecMove], moves: [SpecMove], extra: Step, size: Int) {
+  decreases moves.size
+  claim listed_weight(with_sums(found, moves, extra), size)
+    == listed_weight(found, size) + extra.weight * listed_weight(moves, size - extra.size)
+
+  if moves.last() is some(move) {
+    before = moves[..moves.size - 1]
+    with_sums_adds(found, before, extra, size)
+    with_move_adds(with_sums(found, before, extra), sum_of(move, extra), size)
+  }
+}
+
+proof fn sums_have_weights(moves: [SpecMove], extras: [Step], size: Int) {
+  require every extra in extras { extra.weight >= 0 }
+  decreases extras.size
+  claim listed_weight(sums(moves, extras), size)
+    == extras.sum(extra => extra.weight * listed_weight(moves, size - extra.size))
+
+  if extras.last() is some(extra) {
+    before = extras[..extras.size - 1]
+    sums_have_weights(moves, before, size)
+    with_sums_adds(sums(moves, before), moves, extra, size)
+  }
+}
+
+proof fn periods_give_weights(usual: [Step], periods: [Period], step: Int, size: Int) {
+  require every each in usual { each.weight >= 0 }
+  require every period in periods { is_valid_period(period) }
+  decreases periods.size
+  claim listed_weight(moves_under(usual, periods, step), size)
+    == weight_under(usual, periods, step, size)
+
+  if periods.last() is some(period) {
+    earlier = periods[..periods.size - 1]
+    before = moves_under(usual, earlier, step)
+    periods_give_weights(usual, earlier, step, size)
+    usable_has_weights(period.steps, size)
+    sums_have_weights(before, period.steps, size)
+    prove every extra in period.steps {
+      listed_weight(before, size - extra.size)
+        == weight_under(usual, earlier, step, size - extra.size)
+    } by {
+      periods_give_weights(usual, earlier, step, size - extra.size)
+    }
+  } else {
+    usable_has_weights(usual, size)
+  }
+}
+
+proof fn listed_has_weight(moves: [SpecMove], size: Int) {
+  require have_weights(moves)
+  decreases moves.size
+  claim listed_weight(moves, size) >= 0
+  claim (listed_weight(moves, size) > 0) == any move in moves { move.size == size }
+
+  if moves.size > 0 { listed_has_weight(moves[..moves.size - 1], size) }
+}
+
+pub spec fn are_between(moves: [SpecMove], low: Int, high: Int) -> Bool {
+  every move in moves { low <= move.size <= high }
+}
+
+pub proof fn usable_is_between(steps: [Step]) {
+  decreases steps.size
+  claim are_between(usable(steps), -longest(steps, -1), longest(steps, 1))
+
+  if steps.size > 0 { usable_is_between(steps[..steps.size - 1]) }
+}
+
+proof fn with_sums_is_between(
+  found: [SpecMove],
+  moves: [SpecMove],
+  extra: Step,
+  low: Int,
+  high: Int,
+) {
+  require are_between(found, low, high), are_between(moves, low - extra.size, high - extra.size)
+  decreases moves.size
+  claim are_between(with_sums(found, moves, extra), low, high)
+
+  if moves.size > 0 {
+    with_sums_is_between(found, moves[..moves.size - 1], extra, low, high)
+  }
+}
+
+pub proof fn sums_are_between(moves: [SpecMove], extras: [Step], low: Int, high: Int) {
+  require are_between(moves, low, high)
+  decreases extras.size
+  claim are_between(sums(moves, extras), low - longest(extras, -1), high + longest(extras, 1))
+
+  if extras.last() is some(extra) {
+    before = extras[..extras.size - 1]
+    sums_are_between(moves, before, low, high)
+    if extra.weight > 0 {
+      (lowest, highest) = (low - longest(extras, -1), high + longest(extras, 1))
+      with_sums_is_between(sums(moves, before), moves, extra, lowest, highest)
+    }
+  }
+}
