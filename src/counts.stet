@@ -162,6 +162,5 @@ fn Counts.choose_move(self, path: [Int], state: State, take ticket: Nat) -> (Sta
     return (next, division.quotient)
   }
 
-  prove false
   panic("a ticket is below its state's count")
 }

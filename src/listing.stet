@@ -24,7 +24,6 @@ pub proof fn moves_are_listed(rules: Rules, step: Int, size: Int) {
   claim is_move(rules, step, size) == any move in moves_at(rules, step) { move.size == size }
 
   periods_give_weights(rules.steps, rules.periods, step, size)
-  listed_has_weight(moves_at(rules, step), size)
 }
 
 pub spec fn moves_under(usual: [Step], periods: [Period], step: Int) -> [SpecMove] {

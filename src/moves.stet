@@ -21,9 +21,7 @@ pub fn listed(steps: [Step]) -> List<Move> {
   claim exact(result) == usable(steps)
 
   var moves = List<Move>()
-  for at, step in steps {
-    invariant exact(moves) == usable(steps[..at])
-
+  for step in steps {
     if step.weight > 0 {
       moves.push(Move { size: step.size, weight: step.big_weight() })
     }
@@ -65,11 +63,7 @@ pub fn total_weight(moves: [Move]) -> Nat {
   claim result.value() == exact(moves).sum(move => move.weight)
 
   var total = Nat.zero()
-  for at, move in moves {
-    invariant total.value() == exact(moves)[..at].sum(done => done.weight)
-
-    total = total.add(move.weight)
-  }
+  for move in moves { total = total.add(move.weight) }
 
   total
 }

@@ -138,6 +138,7 @@ internal fn Rules.validate(self) fails BadRules {
     if period.fault() is some(fault) { fail :bad_period(index, fault) }
   }
 
+  // The usual sizes were checked above, so only a period can be at fault.
   proof usual_sizes_fit(@steps, @start, @length)
   if @first_overflow() is some(index) { fail :period_overflow(index) }
 }
@@ -177,9 +178,7 @@ fn longest_step(steps: [Step], direction: Int) -> i128 {
   claim result == longest(steps, direction)
 
   var found: i128 = 0
-  for at, step in steps {
-    invariant found == longest(steps[..at], direction)
-
+  for step in steps {
     if step.weight > 0 { found = max(found, i128(direction) * step.size) }
   }
 

@@ -79,6 +79,7 @@ fn periods_in_effect(rules: Rules, step: Int) -> List<Int> {
 
   var indexes = List<Int>()
   for index, period in rules.periods {
+    // The periods that were kept give the same moves as all of those so far.
     invariant applied(rules, indexes) == moves_under(rules.steps, rules.periods[..index], step)
 
     if not is_covered(step, period) { continue }

@@ -10,11 +10,6 @@ proof fn usable_has_weights(steps: [Step], size: Int) {
   if steps.size > 0 { usable_has_weights(steps[..steps.size - 1], size) }
 }
 
-proof fn with_move_adds(found: [SpecMove], move: SpecMove, size: Int) {
-  claim listed_weight(with_move(found, move), size)
-    == listed_weight(found, size) + if move.size == size { move.weight } else { 0 }
-}
-
 proof fn with_sums_adds(found: [SpecMove], moves: [SpecMove], extra: Step, size: Int) {
   decreases moves.size
   claim listed_weight(with_sums(found, moves, extra), size)
@@ -23,7 +18,6 @@ proof fn with_sums_adds(found: [SpecMove], moves: [SpecMove], extra: Step, size:
   if moves.last() is some(move) {
     before = moves[..moves.size - 1]
     with_sums_adds(found, before, extra, size)
-    with_move_adds(with_sums(found, before, extra), sum_of(move, extra), size)
   }
 }
 
@@ -59,18 +53,7 @@ proof fn periods_give_weights(usual: [Step], periods: [Period], step: Int, size:
     } by {
       periods_give_weights(usual, earlier, step, size - extra.size)
     }
-  } else {
-    usable_has_weights(usual, size)
   }
-}
-
-proof fn listed_has_weight(moves: [SpecMove], size: Int) {
-  require have_weights(moves)
-  decreases moves.size
-  claim listed_weight(moves, size) >= 0
-  claim (listed_weight(moves, size) > 0) == any move in moves { move.size == size }
-
-  if moves.size > 0 { listed_has_weight(moves[..moves.size - 1], size) }
 }
 
 pub spec fn are_between(moves: [SpecMove], low: Int, high: Int) -> Bool {

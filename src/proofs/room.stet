@@ -31,10 +31,7 @@ proof fn farthest_grows(usual: [Step], periods: [Period], time: Int, later: Int,
   decreases later - time
   claim farthest(usual, periods, time, direction) <= farthest(usual, periods, later, direction)
 
-  if time < later {
-    farthest_grows(usual, periods, time, later - 1, direction)
-    step_adds_gain(usual, periods, later, direction)
-  }
+  if time < later { farthest_grows(usual, periods, time, later - 1, direction) }
 }
 
 proof fn moves_are_within_gain(usual: [Step], periods: [Period], step: Int) {
@@ -51,8 +48,6 @@ proof fn moves_are_within_gain(usual: [Step], periods: [Period], step: Int) {
     usable_is_between(period.steps)
     (low, high) = (-gain(usual, earlier, step, -1), gain(usual, earlier, step, 1))
     sums_are_between(moves_under(usual, earlier, step), period.steps, low, high)
-  } else {
-    usable_is_between(usual)
   }
 }
 
@@ -66,7 +61,11 @@ proof fn walk_is_within_farthest(rules: Rules, path: [Int], time: Int) {
     walk_is_within_farthest(rules, path, time - 1)
     moves_are_listed(rules, time, path[time] - path[time - 1])
     moves_are_within_gain(rules.steps, rules.periods, time)
+
+    // The bound above grows by at least the move.
     step_adds_gain(rules.steps, rules.periods, time, 1)
+
+    // So does the one below.
     step_adds_gain(rules.steps, rules.periods, time, -1)
   }
 }

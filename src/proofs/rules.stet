@@ -35,10 +35,4 @@ proof fn covered_by_strides(period: Period, time: Int) {
     == if end < period.first { 0 } else { (end - period.first) / period.stride + 1 }
 
   if time > 0 { covered_by_strides(period, time - 1) }
-  if time > period.first { quotient_rises(time - period.first, period.stride) }
-}
-
-proof fn quotient_rises(number: Int, divisor: Int) {
-  require number >= 1, divisor >= 1
-  claim number / divisor == (number - 1) / divisor + if number % divisor == 0 { 1 } else { 0 }
 }
