@@ -3,7 +3,7 @@
 
 import big { Nat }
 import random
-import walks { Checkpoint, DiedOut, Limit, Period, Rules, Sampler, Step, Target }
+import walks { Checkpoint, DiedOut, Limit, Period, PeriodKind, Rules, Sampler, Step, Target }
 
 // The paths of some length, each with the product of its moves' weights.
 type Paths = Map<List<Int>, Int>
@@ -133,14 +133,15 @@ fn small_steps(edit rng: random.Rng, fewest: Int) -> List<Step> {
   steps
 }
 
+// Early starts and short strides are likelier, so that periods often meet.
 fn small_period(edit rng: random.Rng, length: Int) -> Period {
-  first = rng.between(1, length + 2)
+  first = min(rng.between(1, length + 2), rng.between(1, length + 2))
   Period {
     kind: if rng.below(3) == 0 { :instead } else { :on_top },
     steps: small_steps(edit rng, 0),
     first,
     last: if rng.below(2) == 0 { first + rng.between(0, 4) } else { none },
-    stride: rng.between(1, 3),
+    stride: min(rng.between(1, 3), rng.between(1, 3)),
   }
 }
 
@@ -243,4 +244,32 @@ test "steps that no walk reaches cost nothing, whatever they ask" (seed: u64, le
 
     expect Sampler(rules) fails DiedOut { step }
   }
+}
+
+test "multiplying one period's weights by ten changes no chance" (seed: u64) {
+  var rng = random.new(seed)
+  for _ in 0..20 {
+    rules = small_calendar(edit rng)
+    if rules.periods.is_empty() or first_empty_step(rules) is not none { continue }
+
+    var scaled = copy rules
+    for edit step in scaled.periods[rng.below(rules.periods.size)].steps { step.weight *= 10 }
+    expect Sampler(scaled).chance() == Sampler(rules).chance()
+  }
+}
+
+// Without this, the tests above could pass on calendars that do nothing.
+test "the drawn calendars often have paths, and periods that meet at a step" {
+  var rng = random.new(1), met = Map<(PeriodKind, PeriodKind), Int>()
+  for _ in 0..2000 {
+    rules = small_calendar(edit rng)
+    if first_empty_step(rules) is not none { continue }
+
+    for step in 1..=rules.length {
+      covering = rules.periods.filter(period => covers(period, step))
+      if covering is [one, other, ..] { met.increment((one.kind, other.kind)) }
+    }
+  }
+
+  expect met.size == 4 and met.values().all(count => count >= 25)
 }
