@@ -1,7 +1,7 @@
 # Notes
 
 ## Open questions
-There are none.
+- **Do a step's different moves count among the "counts" that have to fit in memory (rule 6)?** Today, yes, since the ticket says that the cost follows their number. Forty periods on top, of 0 or 2^k for each k below 40, make 2^40 moves and run out of memory, even if the limits leave only a few positions. Dropping partial sums that can't land within the limits would answer that one, but not every such calendar, since the general case is subset sum.
 
 ## Rules that must always hold
 1. Every path that I'm given starts where I said and has the length that I asked for. Each of its moves is one that the calendar allows at that very step.
@@ -26,5 +26,6 @@ There are none.
 - Limits that cross, and a `:between` whose ends are reversed, aren't bad rules. They're impossible ones, and give `DiedOut`.
 - These are `BadRules`: a length that's negative or too long for a list, a negative weight, no step with any weight, a moving limit of the wrong size, a checkpoint outside the walk, a negative number of lead changes, and a usual size that would leave the range of an Int if it were taken every time.
 - A step's moves are the usual sizes, changed by each period that covers it, in the order listed. One kind replaces the moves so far, and the other adds one of its sizes to each, multiplying the weights. The other rules see only the position after the whole move.
+- A calendar that breaks README's cautious rule for overflow is refused, even if no walk would really overflow.
 - A period is bad, even if it covers no step of the walk, if it has a first step or a stride below 1, a last step before its first, a negative weight, or no size with any weight. The fault names the period by its index from 0. The usual sizes are checked even if periods replace them at every step.
 - Tickets go to the sizes in the order that they're listed, so the same rules and seed give the same paths. Under a period on top, the moves are in the order that their sums first turn up: its first size with each move so far, then its second, and so on.

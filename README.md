@@ -29,14 +29,14 @@ fn main() {
 }
 ```
 
-demo/main.stet charts a longer stock level, and a close game that ends in a comeback.
+demo/main.stet charts a longer stock level, and a close game, played in turns, that ends in a comeback.
 
 ## Rules
 A path is a list of `length + 1` positions: the start, which is step 0, and then one after each step. All bounds are inclusive. Only `steps` and `length` are required.
 
 | Field | What it says |
 |-|-|
-| `steps` | Each step's `size`, and its whole-number `weight`, which is 1 unless you give one. For chances of 0.3 and 0.7, write 3 and 7. |
+| `steps` | The usual sizes: each one's `size`, and its whole-number `weight`, which is 1 unless you give one. For chances of 0.3 and 0.7, write 3 and 7. |
 | `length` | How many steps a path takes |
 | `start` | Its first position, which is 0 unless you give one |
 | `lower`, `upper` | `:fixed(n)`, or `:moving(values)` with a value for each position, as from `List.filled_by(length + 1, step => step / 2)` |
@@ -44,14 +44,51 @@ A path is a list of `length + 1` positions: the start, which is step 0, and then
 | `end` | Where it ends, in the same terms |
 | `lead_changes` | Exactly how many times it goes from one side of 0 to the other. Touching 0 and turning back isn't a change. |
 | `peak` | Its highest position, which it touches and never passes |
+| `periods` | A calendar of steps that have other sizes. It's empty unless you give one. |
+
+## A calendar
+This shop sells one or two a day, gets a delivery on Mondays and is shut on Sundays. Step 1 is a Monday.
+
+```stet
+rules = Rules {
+  steps: [Step { size: -2 }, Step { size: -1, weight: 3 }],
+  periods: [
+    Period { kind: :on_top, steps: [Step { size: 6 }, Step { size: 8 }], first: 1, stride: 7 },
+    Period { kind: :instead, steps: [Step { size: 0 }], first: 7, stride: 7 },
+  ],
+  length: 14,
+  start: 2,
+  lower: :fixed(0),
+}
+
+sampler = Sampler(rules)
+var rng = random.new(1)
+Console.print("{sampler.draw(edit rng)}")  // [2, 6, 5, 4, 3, 2, 1, 1, 8, 7, 6, 4, 3, 1, 1]
+Console.print("{sampler.chance()}")  // 50037831/67108864
+```
+
+Steps are numbered from 1, so step n arrives at `path[n]`, which a checkpoint at n tests. A `Period` covers step `first`, and then every `stride` steps up to and including `last`. The stride is 1 unless you give one, and with no `last` it goes on to the end. It may end, or even begin, after the walk does.
+
+To find a step's *moves*, begin with the usual sizes, and apply each period that covers the step, in the order that you listed them.
+
+| `kind` | What its sizes do |
+|-|-|
+| `:instead` | They replace everything so far. So a holiday that's listed after a delivery cancels it. |
+| `:on_top` | A move is one of the moves so far plus one of them, and has the product of the two weights. Combinations with the same sum are one move, and their weights add up. |
+
+The other rules see only the position after a whole move. An unconstrained walk follows the same calendar, and makes each move with a chance of its weight over that step's total.
+
+**Bad periods** fail with `BadRules.bad_period(index, fault)`, even if they cover no step. The index starts at 0, and the `PeriodFault` is `:bad_first`, `:bad_stride`, `:last_before_first`, `:negative_weight` or `:no_steps`.
+
+**Overflow** goes by one cautious rule. Add to the start the largest usual rise times the length, and each period's largest rise times the number of this walk's steps that it covers, whichever kind it is. That has to fit in an Int, and so does the same sum of the largest falls. Sizes of weight 0 don't count, and a list with no rise, or no fall, adds 0. The fault is `position_overflow` if the usual sizes alone break the rule. Otherwise it's `period_overflow(index)`, for the period that takes the sum out of range.
 
 ## Calls
 | Call | What it does |
 |-|-|
 | `Sampler(rules)` | Counts the completions from every reachable position. If no path exists, it fails with `DiedOut { step }`, the first step that no walk survives. If the rules make no sense, as with a negative weight, it fails with `BadRules`. |
-| `draw(edit rng)` | Returns a path, with a chance that's proportional to the product of its step weights, which is its *weight* |
+| `draw(edit rng)` | Returns a path, with a chance that's proportional to the product of its moves' weights, each at its own step. That product is its *weight*. |
 | `chance()` | Returns the chance that an unconstrained walk would have qualified. It has a `numerator` and a `denominator`, each a `big.Nat`, and `to_float()`. |
-| `total_weight()` | Returns the sum of the qualifying paths' weights. If each size is listed once, with a weight of 1, that's how many there are. |
+| `total_weight()` | Returns the sum of the qualifying paths' weights. If each step's moves all differ and have a weight of 1, that's how many there are. |
 | `path_for(ticket)` | Returns the path that holds a ticket, which is a number below `total_weight()`. A path holds as many tickets as its weight. Use it to list paths, or to bring your own randomness. |
 
 `draw` picks a ticket with your generator. A generator has only so many states, so in a long walk its seeds can't reach every path, and it's no good for secrets. If either matters, give `path_for` a uniform ticket of your own.
@@ -61,6 +98,8 @@ A sampler keeps an exact count for each position that's reachable at each step, 
 - **Sizes that are far apart cost much more,** such as prices in cents, since few of their sums coincide. With k such sizes, the positions at a step can grow with the length to the power k - 1. Round them if you can.
 - **A position is counted even if the end can't be reached from it.** So a strict `end` or checkpoint doesn't save the work that comes before it, though a moving limit does.
 - **Time grows with the list of steps.** Give a size a weight, and don't list it many times.
+- **Periods on top cost as much as the different moves that they make,** even moves that the limits rule out. Forty periods of 0 or 1 make 41 moves, but forty whose sums never coincide make 2^40, which won't fit in memory. The moves are worked out and kept once for each set of periods in effect, and only at steps that some walk reaches.
+- **Each step looks through all of the periods,** once, as it's counted. So use a stride where you can: 50,000 steps that each have their own period take 2 s.
 - **The package sets no limit,** and running out of memory stops your program. So bound any rules that come from strangers.
 
 These were measured on one core:
@@ -68,18 +107,20 @@ These were measured on one core:
 | Walk | To count | Memory | To draw |
 |-|-:|-:|-:|
 | 365 steps of 4 sizes, from 0 to 200, with a peak | 0.04 s | 23 MB | 0.2 ms |
+| 365 steps of a shop's calendar, with 4 periods, from 0 to 80 | 0.01 s | 13 MB | 0.2 ms |
 | 200 steps of 6 sizes, within 15 of 0, with 20 lead changes and a peak | 0.1 s | 34 MB | 0.3 ms |
 | 1,000 steps of 4 sizes, with no upper limit | 1.6 s | 660 MB | 2 ms |
 | 10,000 steps of 4 sizes, from 0 to 100 | 3.5 s | 2.2 GB | 35 ms |
 | 40 steps of 6 sizes that are far apart, with no limits | 4.7 s | 1 GB | 0.1 ms |
+| 1 step with 22 periods on top, which make 4 million different moves, with no limits | 3.1 s | 760 MB | 240 ms |
 
 ## What's proved
-These hold for all rules, as long as memory and the stack don't run out. src/meaning.stet defines their terms.
-- Every path that's returned has the right start and length, uses only your steps, and meets every limit, checkpoint, end, number of lead changes and peak.
-- Each path that qualifies holds exactly as many tickets as its weight, and no other path holds any. So a uniform ticket gives an exact draw.
+These hold for all rules and calendars, as long as memory and the stack don't run out. src/meaning.stet defines their terms.
+- Every path that's returned has the right start and length, makes only moves that the calendar allows at that very step, and meets every limit, checkpoint, end, number of lead changes and peak.
+- Each path that qualifies holds exactly as many tickets as the product of its moves' weights, each at its own step, and no other path holds any. So a uniform ticket gives an exact draw.
 - `draw` makes numbers from your generator's next words, takes the first that's below `total_weight()` as its ticket, and returns that ticket's path. Each ticket comes from equally many lists of words, and the generator is left just after the words that were used. So if the words are uniform and independent, every draw is exact, however long the walk. src/picks.stet has the details.
-- `total_weight()` is what you'd get by listing every walk. `chance()` is that over the weight of all walks, and is above 0 and at most 1.
-- A sampler is made whenever the rules make sense and some path meets them. Other rules that make sense fail with `DiedOut`, whose step is the first that no walk survives. The rest fail with a `BadRules` that names a fault which they really have. NOTES.md lists the faults. One is a step so large that repeating it would overflow an Int, even if a limit would stop it.
+- `total_weight()` is what you'd get by listing every walk. `chance()` is that over the weight of all walks on the same calendar, and is above 0 and at most 1.
+- A sampler is made whenever the rules make sense and some path meets them. Other rules that make sense fail with `DiedOut`, whose step is the first that no walk survives. The rest fail with a `BadRules` that names a fault which they really have. NOTES.md lists the faults. Sizes that break the cautious rule for overflow count as a fault, even if no walk would really overflow. Under rules that pass it, no walk can leave an Int.
 - `Sampler(rules)`, `total_weight()` and `path_for` always finish, and never panic. `draw` never panics. `chance()` always finishes, and panics only if `big`'s `gcd` is wrong.
 - No index, sum or conversion in the package goes out of range.
 
@@ -89,6 +130,6 @@ They assume the claims of Stet's `big`, `random` and std, which are proved separ
 - **Lowest terms.** A chance is proved to be reduced by `big`'s `gcd`. That this leaves no remainder is checked on every call, and that it leaves no common factor is only tested.
 - **The stack.** The proofs allow for running out of it, because `big` recurses. A walk of 200,000 steps is tested.
 - **Floats and text.** `to_float()` is only tested, including that it doesn't panic. So are the messages, and how a chance prints.
-- **Cost.** How many counts each rule needs is tested, and so is that the steps after the walks have died out cost nothing. The times and sizes above were only measured.
+- **Cost.** How many counts each rule needs is tested, and so is that the steps after the walks have died out cost nothing. So is that a calendar's moves are shared among steps, and that sums which coincide are joined and those that are replaced are never worked out. The times and sizes above were only measured.
 
 The tests also compare the package with a model that lists every walk, with known formulas, and with the paths that some seeds have to give.

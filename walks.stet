@@ -75,7 +75,7 @@ pub fn Sampler.draw(self, edit rng: Rng) -> List<Int> {
 }
 
 // Returns the sum, over the paths that qualify, of the product of each one's moves' weights. If
-// each size is listed once, with a weight of 1, that's the number of paths.
+// each step's moves all differ and have a weight of 1, that's the number of paths.
 pub fn Sampler.total_weight(self) -> Nat {
   claim result.value() == qualifying_weight(@rules())
   claim never panics
@@ -98,8 +98,8 @@ pub fn Sampler.chance(self) -> Chance {
 
 // Returns the path that holds a ticket, or none unless the ticket is below `total_weight()`. Each
 // path holds as many tickets as the product of its moves' weights, so this turns a uniform number
-// from any source into an exact draw. If each size is listed once, with a weight of 1, it lists
-// each path once.
+// from any source into an exact draw. If each step's moves all differ and have a weight of 1, it
+// lists each path once.
 pub fn Sampler.path_for(self, ticket: Nat) -> List<Int>? {
   claim (result is not none) == (ticket.value() < qualifying_weight(@rules()))
   claim if result is some(path) {

@@ -216,3 +216,21 @@ test "one huge delivery doesn't make a long walk overflow" {
   rules = Rules { steps: plain([-1]), periods: [delivery], length: 1 << 40, lower: :fixed(-5) }
   expect Sampler(rules) fails DiedOut { step: 6 }
 }
+
+// The chance was worked out separately, in Python.
+test "the README's shop gives what it says" {
+  sampler = Sampler(Rules {
+    steps: weighted([(-2, 1), (-1, 3)]),
+    periods: [
+      Period { kind: :on_top, steps: plain([6, 8]), first: 1, stride: 7 },
+      Period { kind: :instead, steps: plain([0]), first: 7, stride: 7 },
+    ],
+    length: 14,
+    start: 2,
+    lower: :fixed(0),
+  })
+
+  var rng = random.new(1)
+  expect sampler.draw(edit rng) == [2, 6, 5, 4, 3, 2, 1, 1, 8, 7, 6, 4, 3, 1, 1]
+  expect "{sampler.chance()}" == "50037831/67108864"
+}
