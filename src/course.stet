@@ -4,12 +4,11 @@ part proofs/course
 
 import ./listing { SpecMove, moves_are_listed, moves_at }
 import ./meaning {
-  allows, extended, fits_int, has_fault, hits, is_move, is_valid, is_walk, lead_changes, leader,
-  survives,
+  allows, extended, fits_int, has_fault, hits, is_valid, is_walk, lead_changes, leader, survives,
 }
 import ./moves { Move }
 import ./proofs/room { walk_fits }
-import ./rules { BadRules, Checkpoint, Limit, Rules, Step, Target }
+import ./rules { BadRules, Checkpoint, Limit, Rules, Target }
 
 pub type Sign = Int where -1 <= it <= 1
 

@@ -2,7 +2,7 @@
 
 import big { Nat }
 
-import ./listing { SpecMove, are_between, sum_of, sums, usable, with_move, with_sums }
+import ./listing { SpecMove, are_between, sums, usable, with_sums }
 import ./rules { Step }
 
 // A move may be too large for an Int, and still go from one Int to another. This has room for a

@@ -3,7 +3,7 @@
 import ../listing {
   are_between, moves_are_listed, moves_under, sums_are_between, usable_is_between,
 }
-import ../meaning { covers, farthest, fits_int, is_valid, is_walk, longest, times_covered }
+import ../meaning { covers, farthest, fits_int, is_valid, is_walk, longest }
 import ../rules { Period, Rules, Step }
 
 // How much one step adds to `farthest`.
