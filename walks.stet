@@ -74,6 +74,16 @@ pub fn Sampler.draw(self, edit rng: Rng) -> List<Int> {
   @counts.path_for(uniform.below(@total_weight(), edit rng))
 }
 
+// Draws a whole path that begins with the positions so far, whose first is the start. Each way to
+// finish has a chance that's proportional to the product of its moves' weights. If there's no way,
+// it fails with the first step at which every walk that keeps to those positions has died out.
+pub fn Sampler.draw_from(self, so_far: [Int], edit rng: Rng) -> List<Int> fails DiedOut {
+  if so_far.is_empty() { return @draw(edit rng) }
+
+  (state, total) = @counts.resume(so_far)
+  @counts.path_from(so_far, state, uniform.below(total, edit rng))
+}
+
 // Returns the sum, over the paths that qualify, of the product of each one's moves' weights. If
 // each step's moves all differ and have a weight of 1, that's the number of paths.
 pub fn Sampler.total_weight(self) -> Nat {

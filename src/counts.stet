@@ -11,7 +11,7 @@ import ./meaning {
   weight_through,
 }
 import ./moves { Move, exact }
-import ./reach { DiedOut, Reach, are_successors, explore }
+import ./reach { DiedOut, Reach, are_successors, dying_step, explore, follow }
 import ./rules { Rules }
 import ./schedule { Schedule }
 import ./tickets { finish, holder }
@@ -60,6 +60,20 @@ pub fn Counts.total(self) -> Nat {
   start = @course.start() else panic("a course that was counted has a start")
   proof count_is_weight(self, [@course.rules.start], start)
   @layers[0][start]
+}
+
+// Returns the state that a path so far leads to, and the total weight of the ways to finish it.
+pub fn Counts.resume(self, path: [Int]) -> (State, Nat) fails DiedOut {
+  require path.size > 0
+
+  time = path.size - 1
+  state = follow(@course, @schedule, path)
+  count = @layers[time][state]
+  if count.is_zero() {
+    fail DiedOut { step: dying_step(@course, @schedule, time, state) }
+  }
+
+  (state, count)
 }
 
 // A walk that has lasted to the end has one completion, which is to stop.
@@ -114,15 +128,28 @@ pub fn Counts.path_for(self, take ticket: Nat) -> List<Int> {
   claim qualifies(@course.rules, result)
   claim result == holder(@course.rules, (old ticket).value())
 
+  start = @course.start() else panic("a course that was counted has a start")
+  @path_from([start.position], start, ticket)
+}
+
+// Finishes a path, which has led to `state`, with the completion that holds this ticket.
+pub fn Counts.path_from(
+  self,
+  take path: List<Int>,
+  take state: State,
+  take ticket: Nat,
+) -> List<Int> {
   spec rules = @course.rules
-  var state = @course.start() else panic("a course that was counted has a start")
-  var path: List<Int> = [state.position]
+  spec chosen = finish(rules, old path, moves_at(rules, (old path).size), (old ticket).value())
+
+  proved require @lists(path, state) and ticket.value() < weight_after(@course.rules, path)
+  claim qualifies(rules, result) and result == chosen
+
   while path.size <= @course.rules.length {
     invariant @lists(path, state) and ticket.value() < weight_after(rules, path)
 
     // What's left of the ticket still leads to the same path.
-    invariant finish(rules, path, moves_at(rules, path.size), ticket.value())
-      == holder(rules, (old ticket).value())
+    invariant finish(rules, path, moves_at(rules, path.size), ticket.value()) == chosen
 
     (state, ticket) = @choose_move(path, state, ticket)
     path.push(state.position)

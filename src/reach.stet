@@ -10,7 +10,8 @@ import ./rules { Rules }
 import ./schedule { Schedule }
 
 // No path meets the rules. Every walk has broken one by the time that it has taken `step` steps,
-// and some walk had broken none before that. It's 0 if the start itself breaks a rule.
+// and some walk had broken none before that. It's 0 if the start itself breaks a rule. If the
+// positions so far were given, this is said of just the walks that keep to them.
 pub data DiedOut { step: Int }
 
 DiedOut is Shown {
@@ -52,6 +53,39 @@ pub fn explore(course: Course) -> Reach fails DiedOut {
   }
 
   Reach { states: layers, schedule }
+}
+
+// Returns the state that a path so far leads to. It dies out at the first position that no walk
+// could have next, or that breaks a rule.
+pub fn follow(course: Course, schedule: Schedule, path: [Int]) -> State fails DiedOut {
+  require path.size > 0
+  proved require schedule.follows(course.rules, course.rules.length)
+
+  if path[0] != course.rules.start { fail DiedOut { step: 0 } }
+  var state = course.start() else fail DiedOut { step: 0 }
+  for step in 1..path.size {
+    if step > course.rules.length { fail DiedOut { step } }
+    size = i128(path[step]) - path[step - 1]
+    move = schedule.at(step).first_where(each => each.size == size) else fail DiedOut { step }
+    state = course.advance(step - 1, state, move) else fail DiedOut { step }
+  }
+
+  state
+}
+
+// Returns the first step that no walk survives, if it goes on from a state that has no completions.
+// The counts don't say how long such a walk lasts, so this has to search.
+pub fn dying_step(course: Course, schedule: Schedule, from: Int, state: State) -> Int {
+  require 0 <= from
+  proved require schedule.follows(course.rules, course.rules.length)
+
+  var states: List<State> = [state]
+  for time in from..course.rules.length {
+    states = successors(course, time, states, schedule.at(time + 1))
+    if states.is_empty() { return time + 1 }
+  }
+
+  panic("a state that has no completions can't last to the end")
 }
 
 fn successors(course: Course, time: Int, states: [State], moves: [Move]) -> List<State> {

@@ -1,0 +1,147 @@
+// Going on from the positions so far, as a caller sees it.
+
+import random
+import walks { Checkpoint, DiedOut, Period, Rules, Sampler, Step }
+
+// Sizes that each have a weight of 1.
+fn plain(sizes: [Int]) -> List<Step> { sizes.map(size => Step { size }) }
+
+fn returning_coin(length: Int) -> Rules {
+  Rules { steps: plain([-1, 1]), length, end: :exactly(0) }
+}
+
+// Whether just these rests are drawn, each about as often as its weight says. The margin is at
+// least four standard deviations.
+fn draws_rests(rules: Rules, so_far: [Int], rests: [(List<Int>, Int)]) -> Bool {
+  sampler = Sampler(rules)
+  var rng = random.new(1), drawn = Map<List<Int>, Int>()
+  for _ in 0..1000 * rests.sum(((_, weight)) => weight) {
+    drawn.increment(sampler.draw_from(so_far, edit rng))
+  }
+
+  drawn.size == rests.size
+    and rests.all(
+      ((rest, weight)) => ((drawn.get(so_far + rest) else 0) - 1000 * weight).abs() <= 140
+    )
+}
+
+test "a coin's ways to finish are equally likely" {
+  expect draws_rests(returning_coin(4), [0, 1], [([0, -1, 0], 1), ([0, 1, 0], 1), ([2, 1, 0], 1)])
+}
+
+test "the ways to finish are drawn in proportion to their weights" {
+  steps: List<Step> = [Step { size: -2 }, Step { size: -1, weight: 3 }]
+  rules = Rules { steps, length: 3, start: 5, lower: :fixed(0) }
+  expect draws_rests(rules, [5, 3], [([1, 0], 1), ([2, 0], 1), ([2, 1], 3)])
+}
+
+fn turns() -> Rules {
+  steps: List<Step> = [Step { size: 0, weight: 2 }, Step { size: -3 }]
+  Rules {
+    steps: plain([0, 2]),
+    periods: [Period { kind: :instead, steps, first: 2, stride: 2 }],
+    length: 5,
+    lead_changes: 2,
+    end: :at_least(1),
+  }
+}
+
+test "the steps keep their numbers, and the lead changes so far count" {
+  expect draws_rests(turns(), [0, 2, 2], [([2, -1, 1], 1)])
+  expect draws_rests(turns(), [0, 2, -1, 1], [([1, 1], 1), ([1, 3], 1)])
+}
+
+test "a peak is still owed only if it hasn't been touched" {
+  rules = Rules { ..returning_coin(6), peak: 2 }
+  expect draws_rests(rules, [0, -1, 0, 1], [([2, 1, 0], 1)])
+  expect draws_rests(rules, [0, 1, 2, 1], [([0, -1, 0], 1), ([0, 1, 0], 1), ([2, 1, 0], 1)])
+}
+
+// This is the README's.
+fn shop() -> Sampler {
+  Sampler(Rules {
+    steps: [Step { size: -2 }, Step { size: -1, weight: 3 }],
+    periods: [
+      Period { kind: :on_top, steps: plain([6, 8]), first: 1, stride: 7 },
+      Period { kind: :instead, steps: plain([0]), first: 7, stride: 7 },
+    ],
+    length: 14,
+    start: 2,
+    lower: :fixed(0),
+  })
+}
+
+const two_weeks: List<Int> = [2, 6, 5, 4, 3, 2, 1, 1, 8, 7, 6, 4, 3, 1, 1]
+
+test "no positions, or the start alone, give a plain draw" {
+  var rng = random.new(1)
+  expect shop().draw_from(two_weeks[..each(0, 1)], edit rng) == two_weeks
+}
+
+test "a finished path is given back" (seed: u64) {
+  var rng = random.new(seed)
+  expect shop().draw_from(two_weeks, edit rng) == two_weeks
+}
+
+// This also checks that failing leaves the generator as it was.
+fn step_of_death(rules: Rules, so_far: [Int]) -> Int? {
+  sampler = Sampler(rules)
+  var rng = random.new(1), unused = random.new(1)
+  _ = sampler.draw_from(so_far, edit rng) catch DiedOut(died) {
+    expect rng.next() == unused.next()
+    return died.step
+  }
+
+  none
+}
+
+test "positions that break a rule die out where they break it" {
+  checkpoints: List<Checkpoint> = [Checkpoint { step: 3, target: :at_least(0) }]
+  rules = Rules { ..returning_coin(6), lower: :fixed(-1), checkpoints, peak: 2, lead_changes: 1 }
+  expect step_of_death(rules, [0, -1, 0, 1, 2]) is none
+  expect step_of_death(rules, [0, -1, -2, -1]) == 2
+  expect step_of_death(rules, [0, -1, 0, -1, 0]) == 3
+  expect step_of_death(rules, [0, 1, 2, 3, 2]) == 3
+  expect step_of_death(rules, [0, -1, 0, 1, 0, -1, 0]) == 5
+  expect step_of_death(rules, [0, 1, 2, 1, 0, 1, 0]) == 6
+}
+
+test "a wrong start, or a move that its step doesn't have, dies out there" {
+  expect step_of_death(returning_coin(4), [1]) == 0
+  expect step_of_death(returning_coin(4), [2, 1, 0]) == 0
+
+  // Other walks do reach these positions at these steps.
+  expect step_of_death(returning_coin(4), [0, -1, 2, 1]) == 2
+  expect step_of_death(turns(), [0, 0, 2]) == 2
+
+  steps: List<Step> = [Step { size: 0 }, Step { size: 1, weight: 0 }]
+  expect step_of_death(Rules { steps, length: 2 }, [0, 1]) == 1
+}
+
+test "positions that are doomed die out where the last walk from them does" {
+  expect step_of_death(returning_coin(4), [0, 1, 2, 3]) == 4
+
+  checkpoints: List<Checkpoint> = [Checkpoint { step: 5, target: :at_least(3) }]
+  expect step_of_death(Rules { ..returning_coin(10), checkpoints }, [0, -1, -2]) == 5
+
+  // A stock of 3 may run out sooner, but it can last three more steps.
+  stock = Rules { steps: plain([-2, -1]), length: 5, start: 5, lower: :fixed(0) }
+  expect step_of_death(stock, [5, 3]) == 5
+}
+
+test "more positions than a path has die out after its last step" {
+  expect step_of_death(returning_coin(2), [0, 1, 0, 1, 0]) == 3
+  expect step_of_death(returning_coin(0), [0, 0]) == 1
+  expect step_of_death(returning_coin(2), [0, 1, 2, 1]) == 2
+}
+
+test "positions so far may be at the ends of an Int" {
+  (least, most) = (Int.min_value(), Int.max_value())
+  periods = [most, 1].map(size => Period { kind: :on_top, steps: plain([size]), first: 1 })
+  leap = Rules { steps: plain([most]), periods, length: 1, start: least }
+  expect draws_rests(leap, [least, most], [([], 1)])
+
+  // The gap between these positions is too large for an Int.
+  falling = Rules { steps: plain([-2]), length: 1, start: least + 2 }
+  expect step_of_death(falling, [least + 2, most]) == 1
+}
