@@ -221,6 +221,89 @@ test "each path that qualifies holds as many tickets as its weight" (seed: u64) 
   }
 }
 
+// Returns the beginning of some walk, which may break the rules. Now and then one position is
+// moved, or there are too many.
+fn small_so_far(rules: Rules, edit rng: random.Rng) -> List<Int> {
+  size = rng.between(0, rules.length + 1)
+  walks = match rng.below(3) {
+    0 => all_walks(rules, rules.length)
+    1 => survivors(rules, max(size - 1, 0))
+    else => survivors(rules, rules.length)
+  }
+
+  var so_far = copy walks.keys()[rng.below(walks.size)][..size]
+  if size > 0 and rng.below(5) == 0 { so_far[rng.below(size)] += rng.between(-2, 2) }
+  if size > rules.length and rng.below(3) == 0 { so_far.push(so_far[size - 1]) }
+  so_far
+}
+
+fn first_empty_step_from(rules: Rules, so_far: [Int]) -> Int? {
+  for time in 0..=rules.length {
+    if not survivors(rules, time).any((path, _) => path.starts_with(so_far.first_items(time + 1))) {
+      return time
+    }
+  }
+
+  if so_far.size > rules.length + 1 { rules.length + 1 } else { none }
+}
+
+// The same rules, on a calendar that forces the moves so far. Its paths are the ways to finish, and
+// have their weights, so the tests above show that a plain draw from it is exact.
+fn forced(rules: Rules, so_far: [Int]) -> Rules {
+  var pinned = copy rules
+  for step in 1..so_far.size {
+    steps: List<Step> = [Step { size: so_far[step] - so_far[step - 1] }]
+    pinned.periods.push(Period { kind: :instead, steps, first: step, last: step })
+  }
+
+  pinned
+}
+
+test "one sampler goes on from any positions, or dies out at the model's step" (seed: u64) {
+  var rng = random.new(seed)
+  for _ in 0..10 {
+    rules = small_calendar(edit rng)
+    if first_empty_step(rules) is not none { continue }
+
+    sampler = Sampler(rules)
+    for _ in 0..8 {
+      so_far = small_so_far(rules, edit rng)
+      if first_empty_step_from(rules, so_far) is some(step) {
+        expect sampler.draw_from(so_far, edit rng) fails DiedOut { step }
+        continue
+      }
+
+      var twin = copy rng
+      path = sampler.draw_from(so_far, edit rng)
+      expect path.starts_with(so_far) and survivors(rules, rules.length).has(path)
+      expect path == Sampler(forced(rules, so_far)).draw(edit twin)
+      expect rng.next() == twin.next()
+    }
+  }
+}
+
+type Fate = finishes | wrong_start | breaks_midway | doomed | too_long
+
+// Without this, the test above could pass on positions that all have the same fate.
+test "the drawn positions so far often meet each fate" {
+  var rng = random.new(1), met = Map<Fate, Int>()
+  for _ in 0..3000 {
+    rules = small_calendar(edit rng)
+    if first_empty_step(rules) is not none { continue }
+
+    so_far = small_so_far(rules, edit rng)
+    met.increment(match first_empty_step_from(rules, so_far) {
+      none => :finishes
+      some(0) => :wrong_start
+      some(step) if step > rules.length => :too_long
+      some(step) if step >= so_far.size => :doomed
+      some(_) => :breaks_midway
+    })
+  }
+
+  expect met.size == Fate.all.size and met.values().all(count => count >= 25)
+}
+
 // No machine has the memory or the time to do something for each step of a walk this long.
 type HugeLength = Int where 1 << 40 <= it < 1 << 48
 
