@@ -20,4 +20,5 @@ fn main() {
   var rng = random.new(1)
   zigzag = List.filled_by(length + 1, time => time % 2)
   if sampler.draw(edit rng) != zigzag { panic("the path is wrong") }
+  if sampler.draw_from(zigzag[..length / 2], edit rng) != zigzag { panic("the rest is wrong") }
 }
