@@ -132,19 +132,15 @@ pub fn Counts.path_for(self, take ticket: Nat) -> List<Int> {
   @path_from([start.position], start, ticket)
 }
 
-// Finishes a path, which has led to `state`, with the completion that holds this ticket.
-pub fn Counts.path_from(
-  self,
-  take path: List<Int>,
-  take state: State,
-  take ticket: Nat,
-) -> List<Int> {
+// Finishes a path, which has led to `reached`, with the completion that holds this ticket.
+pub fn Counts.path_from(self, take path: List<Int>, reached: State, take ticket: Nat) -> List<Int> {
   spec rules = @course.rules
   spec chosen = finish(rules, old path, moves_at(rules, (old path).size), (old ticket).value())
 
-  proved require @lists(path, state) and ticket.value() < weight_after(@course.rules, path)
+  proved require @lists(path, reached) and ticket.value() < weight_after(@course.rules, path)
   claim qualifies(rules, result) and result == chosen
 
+  var state = reached
   while path.size <= @course.rules.length {
     invariant @lists(path, state) and ticket.value() < weight_after(rules, path)
 
