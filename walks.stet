@@ -12,13 +12,14 @@ import ./src/chance
 import ./src/counts { Counts }
 import ./src/course { Course }
 import ./src/meaning {
-  can_last, dies_out_at, has_fault, is_valid, overall_weight, qualifies, qualifying_weight,
+  can_finish, can_last, dies_out_at, dies_out_from, finishes, has_fault, weight_after, is_valid,
+  overall_weight, qualifies, qualifying_weight,
 }
 import ./src/picks { Pick, is_picked }
 import ./src/proofs/bounds { weight_is_bounded }
 import ./src/reach
 import ./src/rules as request
-import ./src/tickets { holder, some_path_has_a_ticket }
+import ./src/tickets { holder, holder_from, some_path_has_a_ticket }
 import ./src/uniform
 
 pub type Rules = request.Rules
@@ -78,6 +79,25 @@ pub fn Sampler.draw(self, edit rng: Rng) -> List<Int> {
 // finish has a chance that's proportional to the product of its moves' weights. If there's no way,
 // it fails with the first step at which every walk that keeps to those positions has died out.
 pub fn Sampler.draw_from(self, so_far: [Int], edit rng: Rng) -> List<Int> fails DiedOut {
+  spec begun = if so_far.size == 0 { [@rules().start] } else { so_far }
+
+  claim succeeds == can_finish(@rules(), so_far)
+  claim if succeeds { finishes(@rules(), so_far, result) }
+  claim if fails DiedOut(died) {
+    dies_out_from(@rules(), so_far, died.step) and identical(rng, old rng)
+  }
+
+  // The path holds the ticket that the generator's words pick, from among those of the ways to
+  // finish.
+  claim if succeeds {
+    any ticket: Pick {
+      is_picked(weight_after(@rules(), begun), old rng, rng, ticket)
+        and result == holder_from(@rules(), begun, ticket.number)
+    }
+  }
+
+  claim never panics except ["deep recursion"]
+
   if so_far.is_empty() { return @draw(edit rng) }
 
   (state, total) = @counts.resume(so_far)

@@ -4,17 +4,17 @@ part proofs/counts
 
 import big { Nat }
 
-import ./course { Course, State, advance_follows_path, state_matches_path }
-import ./listing { SpecMove, moves_at }
+import ./course { Course, State, advance_follows_path, prefix_survives, state_matches_path }
+import ./listing { SpecMove, moves_are_listed, moves_at }
 import ./meaning {
-  can_last, dies_out_at, extended, qualifies, qualifying_weight, survives, weight_after,
-  weight_through,
+  can_finish, can_last, dies_out_at, dies_out_from, extended, finishes, qualifies,
+  qualifying_weight, survives, weight_after, weight_through,
 }
 import ./moves { Move, exact }
 import ./reach { DiedOut, Reach, are_successors, dying_step, explore, follow }
 import ./rules { Rules }
 import ./schedule { Schedule }
-import ./tickets { finish, holder }
+import ./tickets { finish, holder, holder_from, some_finish_has_a_ticket }
 
 // The completions from each state that a walk can be in after some number of steps. A completion
 // counts as many times as the product of its moves' weights.
@@ -65,12 +65,20 @@ pub fn Counts.total(self) -> Nat {
 // Returns the state that a path so far leads to, and the total weight of the ways to finish it.
 pub fn Counts.resume(self, path: [Int]) -> (State, Nat) fails DiedOut {
   require path.size > 0
+  claim if succeeds {
+    @lists(path, result.0) and 0 < result.1.value() == weight_after(@course.rules, path)
+  }
 
-  time = path.size - 1
+  claim if fails DiedOut(died) { dies_out_from(@course.rules, path, died.step) }
+  claim if fails { not can_finish(@course.rules, path) }
+
   state = follow(@course, @schedule, path)
-  count = @layers[time][state]
+  proof survivor_is_counted(self, path)
+  proof count_is_weight(self, path, state)
+  proof some_finish_has_a_ticket(@course.rules, path)
+  count = @layers[path.size - 1][state]
   if count.is_zero() {
-    fail DiedOut { step: dying_step(@course, @schedule, time, state) }
+    fail DiedOut { step: dying_step(@course, @schedule, path, state) }
   }
 
   (state, count)
@@ -135,14 +143,15 @@ pub fn Counts.path_for(self, take ticket: Nat) -> List<Int> {
 // Finishes a path, which has led to `reached`, with the completion that holds this ticket.
 pub fn Counts.path_from(self, take path: List<Int>, reached: State, take ticket: Nat) -> List<Int> {
   spec rules = @course.rules
-  spec chosen = finish(rules, old path, moves_at(rules, (old path).size), (old ticket).value())
+  spec chosen = holder_from(rules, old path, (old ticket).value())
 
   proved require @lists(path, reached) and ticket.value() < weight_after(@course.rules, path)
-  claim qualifies(rules, result) and result == chosen
+  claim finishes(rules, old path, result) and result == chosen
 
   var state = reached
   while path.size <= @course.rules.length {
     invariant @lists(path, state) and ticket.value() < weight_after(rules, path)
+    invariant (old path).size <= path.size and path[..(old path).size] == old path
 
     // What's left of the ticket still leads to the same path.
     invariant finish(rules, path, moves_at(rules, path.size), ticket.value()) == chosen

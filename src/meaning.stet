@@ -116,10 +116,30 @@ pub spec fn survives(rules: Rules, path: [Int]) -> Bool {
 }
 
 // Whether some walk takes this many steps without breaking a rule.
-pub spec fn can_last(rules: Rules, steps: Int) -> Bool {
-  any walk: Walk {
-    walk.positions.size == steps + 1 and survives(rules, walk.positions)
-  }
+pub spec fn can_last(rules: Rules, steps: Int) -> Bool { can_last_from(rules, [], steps) }
+
+// The same, of the walks that keep to the positions so far.
+pub spec fn can_last_from(rules: Rules, so_far: [Int], steps: Int) -> Bool {
+  any walk: Walk { lasts(rules, so_far, steps, walk.positions) }
+}
+
+pub spec fn lasts(rules: Rules, so_far: [Int], steps: Int, path: [Int]) -> Bool {
+  path.size == steps + 1 and survives(rules, path) and keeps_to(path, so_far)
+}
+
+// Whether a path has the positions so far, for as long as both go on.
+pub spec fn keeps_to(path: [Int], so_far: [Int]) -> Bool {
+  every time in 0..min(path.size, so_far.size) { path[time] == so_far[time] }
+}
+
+// Whether some path that qualifies begins with the positions so far.
+pub spec fn can_finish(rules: Rules, so_far: [Int]) -> Bool {
+  any walk: Walk { finishes(rules, so_far, walk.positions) }
+}
+
+// Whether a path qualifies, and begins with exactly the positions so far.
+pub spec fn finishes(rules: Rules, so_far: [Int], path: [Int]) -> Bool {
+  qualifies(rules, path) and so_far.size <= path.size and path[..so_far.size] == so_far
 }
 
 // This lets `any` range over paths of every size, and not just those that fit in memory.
@@ -127,9 +147,15 @@ pub spec data Walk { positions: List<Int> }
 
 // Whether `step` is the first at which all possibilities have died out.
 pub spec fn dies_out_at(rules: Rules, step: Int) -> Bool {
-  0 <= step <= rules.length
-    and not can_last(rules, step)
-    and every earlier in 0..step { can_last(rules, earlier) }
+  step <= rules.length and dies_out_from(rules, [], step)
+}
+
+// The same, of the walks that keep to the positions so far. If there are too many of those, the
+// step may be the one after the last.
+pub spec fn dies_out_from(rules: Rules, so_far: [Int], step: Int) -> Bool {
+  0 <= step <= max(rules.length, so_far.size - 1)
+    and not can_last_from(rules, so_far, step)
+    and every earlier in 0..step { can_last_from(rules, so_far, earlier) }
 }
 
 // Whether an unconstrained walk could begin with these positions.

@@ -4,7 +4,10 @@ part proofs/reach
 
 import ./course { Course, State, advance_follows_path, prefix_survives, state_matches_path }
 import ./listing { moves_are_listed, moves_at }
-import ./meaning { Walk, can_last, dies_out_at, extended, survives }
+import ./meaning {
+  Walk, can_finish, can_last, can_last_from, dies_out_at, dies_out_from, extended, finishes,
+  keeps_to, lasts, survives,
+}
 import ./moves { Move, exact }
 import ./rules { Rules }
 import ./schedule { Schedule }
@@ -40,6 +43,7 @@ pub fn explore(course: Course) -> Reach fails DiedOut {
   for time in 0..course.rules.length {
     // The layers so far have just the states that a walk can reach.
     invariant layers.size == time + 1 and are_reachable(course, layers)
+    invariant are_live(course, [], time, layers[time])
     invariant schedule.follows(course.rules, time)
 
     // This is why the step that's named is the first.
@@ -47,8 +51,9 @@ pub fn explore(course: Course) -> Reach fails DiedOut {
 
     schedule.add_step(course.rules)
     next = successors(course, time, layers[time], schedule.at(time + 1))
+    proof successors_are_live(course, [], time, layers[time], next)
+    proof dead_stay_dead(course.rules, [], time + 1, course.rules.length)
     layers.push(next)
-    proof last_layer_decides(course, layers)
     if layers[time + 1].is_empty() { fail DiedOut { step: time + 1 } }
   }
 
@@ -60,32 +65,60 @@ pub fn explore(course: Course) -> Reach fails DiedOut {
 pub fn follow(course: Course, schedule: Schedule, path: [Int]) -> State fails DiedOut {
   require path.size > 0
   proved require schedule.follows(course.rules, course.rules.length)
+  claim if succeeds {
+    survives(course.rules, path) and course.state_after(path) == some(result)
+  }
 
+  claim if fails DiedOut(died) { dies_out_from(course.rules, path, died.step) }
+  claim if fails { not can_finish(course.rules, path) }
+
+  proof positions_decide(course.rules, path, 0)
+  proof if path[0] == course.rules.start { state_matches_path(course, path[..1]) }
   if path[0] != course.rules.start { fail DiedOut { step: 0 } }
   var state = course.start() else fail DiedOut { step: 0 }
   for step in 1..path.size {
+    invariant survives(course.rules, path[..step])
+      and course.state_after(path[..step]) == some(state)
+
+    proof positions_decide(course.rules, path, step - 1)
+    proof positions_decide(course.rules, path, step)
+    proof is_first_death(course.rules, path, step)
+    proof death_is_final(course.rules, path, step)
+    proof state_matches_path(course, path[..step])
+    proof moves_are_listed(course.rules, step, path[step] - path[step - 1])
     if step > course.rules.length { fail DiedOut { step } }
     size = i128(path[step]) - path[step - 1]
     move = schedule.at(step).first_where(each => each.size == size) else fail DiedOut { step }
+    proof advance_follows_path(course, path[..step], state, move.exact())
+    prove extended(path[..step], move.exact()) == path[..step + 1]
     state = course.advance(step - 1, state, move) else fail DiedOut { step }
   }
 
   state
 }
 
-// Returns the first step that no walk survives, if it goes on from a state that has no completions.
-// The counts don't say how long such a walk lasts, so this has to search.
-pub fn dying_step(course: Course, schedule: Schedule, from: Int, state: State) -> Int {
-  require 0 <= from
+// Returns the first step that no walk survives, if it goes on from a path that can't be finished
+// and has led to `state`. The counts don't say how long such a walk lasts, so this has to search.
+pub fn dying_step(course: Course, schedule: Schedule, path: [Int], state: State) -> Int {
   proved require schedule.follows(course.rules, course.rules.length)
+  proved require survives(course.rules, path) and course.state_after(path) == some(state)
+  proved require not can_finish(course.rules, path)
+  claim dies_out_from(course.rules, path, result)
 
+  proof positions_are_live(course, path, state)
+  proof lasting_is_finishing(course.rules, path)
   var states: List<State> = [state]
-  for time in from..course.rules.length {
+  for time in path.size - 1..course.rules.length {
+    invariant are_live(course, path, time, states) and can_last_from(course.rules, path, time)
+
+    spec before = states
     states = successors(course, time, states, schedule.at(time + 1))
+    proof successors_are_live(course, path, time, before, states)
+    proof is_first_death(course.rules, path, time + 1)
     if states.is_empty() { return time + 1 }
   }
 
-  panic("a state that has no completions can't last to the end")
+  panic("a path that can't be finished dies out by the end")
 }
 
 fn successors(course: Course, time: Int, states: [State], moves: [Move]) -> List<State> {

@@ -65,6 +65,24 @@ spec fn Counts.lists(self, path: [Int], state: State) -> Bool {
     and @layers[path.size - 1].has(state)
 }
 
+// The counts have every state that a walk can reach, whether or not it can finish.
+proof fn survivor_is_counted(counts: Counts, path: [Int]) {
+  require survives(counts.course.rules, path)
+  decreases path.size
+  claim counts.course.state_after(path) is some(state) and counts.lists(path, state)
+
+  course = counts.course
+  state_matches_path(course, path)
+  time = path.size - 1
+  if time > 0 {
+    prefix_survives(course.rules, path)
+    survivor_is_counted(counts, path[..time])
+    state_matches_path(course, path[..time])
+    moves_are_listed(course.rules, time, path[time] - path[time - 1])
+    prove is_counted(course, time - 1, counts.layers[time - 1], counts.layers[time])
+  }
+}
+
 proof fn count_is_weight(counts: Counts, path: [Int], state: State) {
   require counts.lists(path, state)
   decreases (counts.course.rules.length + 1 - path.size, 1)

@@ -2,97 +2,197 @@
 
 part of reach
 
+// Whether these are just the states that a walk can be in after `time` steps, if it keeps to the
+// positions so far and has broken no rule.
+spec fn are_live(course: Course, so_far: [Int], time: Int, states: [State]) -> Bool {
+  (every walk: Walk {
+    if lasts(course.rules, so_far, time, walk.positions) {
+      course.state_after(walk.positions) is some(state) and states.has(state)
+    }
+  }) and every state in states { is_reached(course, so_far, time, state) }
+}
+
+spec fn is_reached(course: Course, so_far: [Int], time: Int, state: State) -> Bool {
+  any walk: Walk {
+    lasts(course.rules, so_far, time, walk.positions)
+      and course.state_after(walk.positions) == some(state)
+  }
+}
+
 proof fn start_decides(course: Course) {
   claim (course.start() is not none) == can_last(course.rules, 0)
+  claim if course.start() is some(start) { are_live(course, [], 0, [start]) }
   claim if not can_last(course.rules, 0) { not can_last(course.rules, course.rules.length) }
 
   rules = course.rules
   state_matches_path(course, [rules.start])
-  if course.start() is not none { lasts(rules, Walk { positions: [rules.start] }) }
   prove every walk: Walk {
-    if walk.positions.size == 1 and survives(rules, walk.positions) { course.start() is not none }
-  } by {
-    prove walk.positions == [rules.start]
+    if lasts(rules, [], 0, walk.positions) { walk.positions == [rules.start] }
   }
 
-  dead_stay_dead(rules, 0)
-}
-
-proof fn last_layer_decides(course: Course, layers: [List<State>]) {
-  require are_reachable(course, layers)
-  claim (layers[layers.size - 1].size > 0) == can_last(course.rules, layers.size - 1)
-  claim if layers[layers.size - 1].size == 0 { not can_last(course.rules, course.rules.length) }
-
-  time = layers.size - 1
-  if layers[time].size > 0 {
-    lasts(course.rules, Walk { positions: path_to(course, layers, time, layers[time][0]) })
-  } else {
-    prove every walk: Walk {
-      if walk.positions.size == time + 1 and survives(course.rules, walk.positions) { false }
-    } by {
-      survivor_is_listed(course, layers, walk.positions)
-    }
-
-    dead_stay_dead(course.rules, time)
+  if course.start() is some(start) {
+    reaches(course, [], Walk { positions: [rules.start] }, start)
   }
+
+  dead_stay_dead(rules, [], 0, rules.length)
 }
 
-proof fn lasts(rules: Rules, walk: Walk) {
-  require survives(rules, walk.positions)
-  claim can_last(rules, walk.positions.size - 1)
+proof fn reaches(course: Course, so_far: [Int], walk: Walk, state: State) {
+  require survives(course.rules, walk.positions), keeps_to(walk.positions, so_far)
+  require course.state_after(walk.positions) == some(state)
+  claim is_reached(course, so_far, walk.positions.size - 1, state)
+  claim can_last_from(course.rules, so_far, walk.positions.size - 1)
+
+  prove lasts(course.rules, so_far, walk.positions.size - 1, walk.positions)
 }
 
-proof fn dead_stay_dead(rules: Rules, time: Int) {
-  require 0 <= time <= rules.length
-  decreases rules.length - time
-  claim if not can_last(rules, time) { not can_last(rules, rules.length) }
+proof fn walk_lasts(rules: Rules, so_far: [Int], walk: Walk) {
+  require survives(rules, walk.positions), keeps_to(walk.positions, so_far)
+  claim can_last_from(rules, so_far, walk.positions.size - 1)
 
-  if time < rules.length {
-    dead_stay_dead(rules, time + 1)
+  prove lasts(rules, so_far, walk.positions.size - 1, walk.positions)
+}
+
+proof fn dead_stay_dead(rules: Rules, so_far: [Int], time: Int, later: Int) {
+  require 0 <= time <= later
+  decreases later - time
+  claim if not can_last_from(rules, so_far, time) { not can_last_from(rules, so_far, later) }
+
+  if time < later {
+    dead_stay_dead(rules, so_far, time + 1, later)
     prove every walk: Walk {
-      if walk.positions.size == time + 2 and survives(rules, walk.positions) {
-        can_last(rules, time)
-      }
+      if lasts(rules, so_far, time + 1, walk.positions) { can_last_from(rules, so_far, time) }
     } by {
       prefix_survives(rules, walk.positions)
-      lasts(rules, Walk { positions: walk.positions[..time + 1] })
+      walk_lasts(rules, so_far, Walk { positions: walk.positions[..time + 1] })
     }
   }
 }
 
-proof fn survivor_is_listed(course: Course, layers: [List<State>], path: [Int]) {
-  require are_reachable(course, layers), survives(course.rules, path), path.size <= layers.size
-  decreases path.size
-  claim course.state_after(path) is some(state) and layers[path.size - 1].has(state)
+// Once the positions so far have run out, a step leads from the live states to the live states.
+proof fn successors_are_live(
+  course: Course,
+  so_far: [Int],
+  time: Int,
+  states: [State],
+  later: [State],
+) {
+  require so_far.size <= time + 1, are_live(course, so_far, time, states)
+  require are_successors(course, time, states, later)
+  claim are_live(course, so_far, time + 1, later)
+  claim (later.size > 0) == can_last_from(course.rules, so_far, time + 1)
+
+  prove every walk: Walk {
+    if lasts(course.rules, so_far, time + 1, walk.positions) {
+      course.state_after(walk.positions) is some(state) and later.has(state)
+    }
+  } by {
+    survivor_is_listed(course, so_far, states, later, walk.positions)
+  }
+
+  prove every next in later { is_reached(course, so_far, time + 1, next) } by {
+    prove every state in states {
+      if leads_to(course, time, state, next) { is_reached(course, so_far, time + 1, next) }
+    } by {
+      successor_is_reached(course, so_far, time, state, next)
+    }
+  }
+
+  if later.size > 0 { prove is_reached(course, so_far, time + 1, later[0]) }
+}
+
+proof fn survivor_is_listed(
+  course: Course,
+  so_far: [Int],
+  states: [State],
+  later: [State],
+  path: [Int],
+) {
+  require survives(course.rules, path), keeps_to(path, so_far)
+  require are_live(course, so_far, path.size - 2, states)
+  require are_successors(course, path.size - 2, states, later)
+  claim course.state_after(path) is some(state) and later.has(state)
 
   state_matches_path(course, path)
   time = path.size - 1
-  if time > 0 {
-    before = path[..time]
-    survivor_is_listed(course, layers, before)
-    moves_are_listed(course.rules, time, path[time] - path[time - 1])
+  before = Walk { positions: path[..time] }
+  prefix_survives(course.rules, path)
+  prove lasts(course.rules, so_far, time - 1, before.positions)
+  state_matches_path(course, before.positions)
+  moves_are_listed(course.rules, time, path[time] - path[time - 1])
+}
+
+proof fn successor_is_reached(course: Course, so_far: [Int], time: Int, state: State, next: State) {
+  require so_far.size <= time + 1, is_reached(course, so_far, time, state)
+  require leads_to(course, time, state, next)
+  claim is_reached(course, so_far, time + 1, next)
+
+  move = moves_at(course.rules, time + 1)
+      .first_where(each => course.next_state(time, state, each) == some(next))
+    else return
+  prove every walk: Walk {
+    if lasts(course.rules, so_far, time, walk.positions)
+        and course.state_after(walk.positions) == some(state) {
+      is_reached(course, so_far, time + 1, next)
+    }
+  } by {
+    advance_follows_path(course, walk.positions, state, move)
+    reaches(course, so_far, Walk { positions: extended(walk.positions, move) }, next)
   }
 }
 
-// A walk that reaches a listed state.
-spec fn path_to(course: Course, layers: [List<State>], time: Int, state: State) -> [Int] {
-  require are_reachable(course, layers), 0 <= time < layers.size, layers[time].has(state)
-  decreases time
-  claim result.size == time + 1 and survives(course.rules, result)
-  claim course.state_after(result) == some(state)
-
-  if time == 0 {
-    proof state_matches_path(course, [course.rules.start])
-    return [course.rules.start]
+// While there are positions so far, they're the only walk that keeps to them.
+proof fn positions_decide(rules: Rules, so_far: [Int], time: Int) {
+  require 0 <= time < so_far.size
+  claim can_last_from(rules, so_far, time) == survives(rules, so_far[..time + 1])
+  claim every walk: Walk {
+    if lasts(rules, so_far, time, walk.positions) { walk.positions == so_far[..time + 1] }
   }
 
-  prove are_successors(course, time - 1, layers[time - 1], layers[time])
-  before =
-    layers[time - 1].first_where(each => leads_to(course, time - 1, each, state)) else return []
-  move = moves_at(course.rules, time)
-      .first_where(each => course.next_state(time - 1, before, each) == some(state))
-    else return []
-  path = path_to(course, layers, time - 1, before)
-  proof advance_follows_path(course, path, before, move)
-  extended(path, move)
+  prove every walk: Walk {
+    if lasts(rules, so_far, time, walk.positions) { walk.positions == so_far[..time + 1] }
+  }
+
+  if survives(rules, so_far[..time + 1]) {
+    walk_lasts(rules, so_far, Walk { positions: so_far[..time + 1] })
+  }
+}
+
+proof fn positions_are_live(course: Course, so_far: [Int], state: State) {
+  require survives(course.rules, so_far), course.state_after(so_far) == some(state)
+  claim are_live(course, so_far, so_far.size - 1, [state])
+  claim can_last_from(course.rules, so_far, so_far.size - 1)
+
+  positions_decide(course.rules, so_far, so_far.size - 1)
+  reaches(course, so_far, Walk { positions: so_far }, state)
+}
+
+// If some walk lasts until just before a step and none lasts through it, that step is the first.
+proof fn is_first_death(rules: Rules, so_far: [Int], step: Int) {
+  require 0 <= step <= max(rules.length, so_far.size - 1)
+  require step == 0 or can_last_from(rules, so_far, step - 1)
+  claim if not can_last_from(rules, so_far, step) { dies_out_from(rules, so_far, step) }
+
+  prove every earlier in 0..step { can_last_from(rules, so_far, earlier) } by {
+    dead_stay_dead(rules, so_far, earlier, step - 1)
+  }
+}
+
+proof fn lasting_is_finishing(rules: Rules, so_far: [Int]) {
+  require so_far.size <= rules.length + 1
+  claim can_last_from(rules, so_far, rules.length) == can_finish(rules, so_far)
+
+  prove every walk: Walk {
+    lasts(rules, so_far, rules.length, walk.positions) == finishes(rules, so_far, walk.positions)
+  }
+}
+
+// Positions that die out can't be finished.
+proof fn death_is_final(rules: Rules, so_far: [Int], step: Int) {
+  claim if dies_out_from(rules, so_far, step) { not can_finish(rules, so_far) }
+
+  if so_far.size <= rules.length + 1 and 0 <= step <= rules.length {
+    lasting_is_finishing(rules, so_far)
+    dead_stay_dead(rules, so_far, step, rules.length)
+  }
 }

@@ -12,13 +12,13 @@ spec fn tally(rules: Rules, path: [Int], moves: [SpecMove], goal: [Int], count: 
     + if finish(rules, path, moves, count - 1) == goal { 1 } else { 0 }
 }
 
-proof fn tally_is_count(rules: Rules, goal: [Int], count: Int) {
+proof fn tally_is_count(rules: Rules, path: [Int], goal: [Int], count: Int) {
   require count >= 0
   decreases count
-  claim tally(rules, [rules.start], moves_at(rules, 1), goal, count)
-    == range_list(0, count).count(ticket => holder(rules, ticket) == goal)
+  claim tally(rules, path, moves_at(rules, path.size), goal, count)
+    == range_list(0, count).count(ticket => holder_from(rules, path, ticket) == goal)
 
-  if count > 0 { tally_is_count(rules, goal, count - 1) }
+  if count > 0 { tally_is_count(rules, path, goal, count - 1) }
 }
 
 proof fn weights_are_not_negative(rules: Rules, path: [Int], moves: [SpecMove]) {
@@ -96,15 +96,11 @@ proof fn tally_other_moves(
   }
 }
 
-spec fn can_become(rules: Rules, path: [Int], goal: [Int]) -> Bool {
-  qualifies(rules, goal) and path.size <= goal.size and goal[..path.size] == path
-}
-
 proof fn tally_after(rules: Rules, path: [Int], goal: [Int]) {
   require is_valid(rules), 1 <= path.size <= rules.length + 1
   decreases (rules.length + 1 - path.size, 1, 0)
   claim tally(rules, path, moves_at(rules, path.size), goal, weight_after(rules, path))
-    == if can_become(rules, path, goal) { weight_from(rules, goal, path.size) } else { 0 }
+    == if finishes(rules, path, goal) { weight_from(rules, goal, path.size) } else { 0 }
 
   if path.size <= rules.length { tally_through(rules, path, moves_at(rules, path.size), goal) }
   if path.size < goal.size {
@@ -116,7 +112,7 @@ proof fn tally_through(rules: Rules, path: [Int], moves: [SpecMove], goal: [Int]
   require is_valid(rules), 1 <= path.size <= rules.length, have_weights(moves)
   decreases (rules.length + 1 - path.size, 0, moves.size)
   claim tally(rules, path, moves, goal, weight_through(rules, path, moves))
-    == if can_become(rules, path, goal) {
+    == if finishes(rules, path, goal) {
       listed_weight(moves, goal[path.size] - goal[path.size - 1])
         * weight_from(rules, goal, path.size + 1)
     } else {
