@@ -4,7 +4,7 @@ part proofs/counts
 
 import big { Nat }
 
-import ./course { Course, State, advance_follows_path, prefix_survives, state_matches_path }
+import ./course { Course, State, advance_follows_path, state_matches_path }
 import ./listing { SpecMove, moves_are_listed, moves_at }
 import ./meaning {
   can_finish, can_last, dies_out_at, dies_out_from, extended, finishes, qualifies,
@@ -150,8 +150,8 @@ pub fn Counts.path_from(self, take path: List<Int>, reached: State, take ticket:
 
   var state = reached
   while path.size <= @course.rules.length {
+    // The path has broken no rule, and the ticket is one of its completions'.
     invariant @lists(path, state) and ticket.value() < weight_after(rules, path)
-    invariant (old path).size <= path.size and path[..(old path).size] == old path
 
     // What's left of the ticket still leads to the same path.
     invariant finish(rules, path, moves_at(rules, path.size), ticket.value()) == chosen

@@ -5,8 +5,8 @@ part proofs/reach
 import ./course { Course, State, advance_follows_path, prefix_survives, state_matches_path }
 import ./listing { moves_are_listed, moves_at }
 import ./meaning {
-  Walk, can_finish, can_last, can_last_from, dies_out_at, dies_out_from, extended, finishes,
-  keeps_to, lasts, survives,
+  Walk, can_finish, can_last, can_last_from, dies_out_at, dies_out_from, extended, keeps_to, lasts,
+  survives,
 }
 import ./moves { Move, exact }
 import ./rules { Rules }
@@ -72,25 +72,22 @@ pub fn follow(course: Course, schedule: Schedule, path: [Int]) -> State fails Di
   claim if fails DiedOut(died) { dies_out_from(course.rules, path, died.step) }
   claim if fails { not can_finish(course.rules, path) }
 
-  proof positions_decide(course.rules, path, 0)
   proof if path[0] == course.rules.start { state_matches_path(course, path[..1]) }
   if path[0] != course.rules.start { fail DiedOut { step: 0 } }
   var state = course.start() else fail DiedOut { step: 0 }
   for step in 1..path.size {
+    // The positions before this step have broken no rule, and lead to `state`.
     invariant survives(course.rules, path[..step])
       and course.state_after(path[..step]) == some(state)
 
-    proof positions_decide(course.rules, path, step - 1)
     proof positions_decide(course.rules, path, step)
     proof is_first_death(course.rules, path, step)
     proof death_is_final(course.rules, path, step)
-    proof state_matches_path(course, path[..step])
     proof moves_are_listed(course.rules, step, path[step] - path[step - 1])
     if step > course.rules.length { fail DiedOut { step } }
     size = i128(path[step]) - path[step - 1]
     move = schedule.at(step).first_where(each => each.size == size) else fail DiedOut { step }
     proof advance_follows_path(course, path[..step], state, move.exact())
-    prove extended(path[..step], move.exact()) == path[..step + 1]
     state = course.advance(step - 1, state, move) else fail DiedOut { step }
   }
 
@@ -109,6 +106,7 @@ pub fn dying_step(course: Course, schedule: Schedule, path: [Int], state: State)
   proof lasting_is_finishing(course.rules, path)
   var states: List<State> = [state]
   for time in path.size - 1..course.rules.length {
+    // These are just the states of the walks that go on from the path, and there are still some.
     invariant are_live(course, path, time, states) and can_last_from(course.rules, path, time)
 
     spec before = states

@@ -75,7 +75,6 @@ proof fn survivor_is_counted(counts: Counts, path: [Int]) {
   state_matches_path(course, path)
   time = path.size - 1
   if time > 0 {
-    prefix_survives(course.rules, path)
     survivor_is_counted(counts, path[..time])
     state_matches_path(course, path[..time])
     moves_are_listed(course.rules, time, path[time] - path[time - 1])

@@ -42,15 +42,11 @@ proof fn reaches(course: Course, so_far: [Int], walk: Walk, state: State) {
   require course.state_after(walk.positions) == some(state)
   claim is_reached(course, so_far, walk.positions.size - 1, state)
   claim can_last_from(course.rules, so_far, walk.positions.size - 1)
-
-  prove lasts(course.rules, so_far, walk.positions.size - 1, walk.positions)
 }
 
 proof fn walk_lasts(rules: Rules, so_far: [Int], walk: Walk) {
   require survives(rules, walk.positions), keeps_to(walk.positions, so_far)
   claim can_last_from(rules, so_far, walk.positions.size - 1)
-
-  prove lasts(rules, so_far, walk.positions.size - 1, walk.positions)
 }
 
 proof fn dead_stay_dead(rules: Rules, so_far: [Int], time: Int, later: Int) {
@@ -97,8 +93,6 @@ proof fn successors_are_live(
       successor_is_reached(course, so_far, time, state, next)
     }
   }
-
-  if later.size > 0 { prove is_reached(course, so_far, time + 1, later[0]) }
 }
 
 proof fn survivor_is_listed(
@@ -137,7 +131,6 @@ proof fn successor_is_reached(course: Course, so_far: [Int], time: Int, state: S
     }
   } by {
     advance_follows_path(course, walk.positions, state, move)
-    reaches(course, so_far, Walk { positions: extended(walk.positions, move) }, next)
   }
 }
 
@@ -148,23 +141,12 @@ proof fn positions_decide(rules: Rules, so_far: [Int], time: Int) {
   claim every walk: Walk {
     if lasts(rules, so_far, time, walk.positions) { walk.positions == so_far[..time + 1] }
   }
-
-  prove every walk: Walk {
-    if lasts(rules, so_far, time, walk.positions) { walk.positions == so_far[..time + 1] }
-  }
-
-  if survives(rules, so_far[..time + 1]) {
-    walk_lasts(rules, so_far, Walk { positions: so_far[..time + 1] })
-  }
 }
 
 proof fn positions_are_live(course: Course, so_far: [Int], state: State) {
   require survives(course.rules, so_far), course.state_after(so_far) == some(state)
   claim are_live(course, so_far, so_far.size - 1, [state])
   claim can_last_from(course.rules, so_far, so_far.size - 1)
-
-  positions_decide(course.rules, so_far, so_far.size - 1)
-  reaches(course, so_far, Walk { positions: so_far }, state)
 }
 
 // If some walk lasts until just before a step and none lasts through it, that step is the first.
@@ -181,10 +163,6 @@ proof fn is_first_death(rules: Rules, so_far: [Int], step: Int) {
 proof fn lasting_is_finishing(rules: Rules, so_far: [Int]) {
   require so_far.size <= rules.length + 1
   claim can_last_from(rules, so_far, rules.length) == can_finish(rules, so_far)
-
-  prove every walk: Walk {
-    lasts(rules, so_far, rules.length, walk.positions) == finishes(rules, so_far, walk.positions)
-  }
 }
 
 // Positions that die out can't be finished.
@@ -192,7 +170,6 @@ proof fn death_is_final(rules: Rules, so_far: [Int], step: Int) {
   claim if dies_out_from(rules, so_far, step) { not can_finish(rules, so_far) }
 
   if so_far.size <= rules.length + 1 and 0 <= step <= rules.length {
-    lasting_is_finishing(rules, so_far)
     dead_stay_dead(rules, so_far, step, rules.length)
   }
 }
