@@ -1,7 +1,7 @@
 # Notes
 
 ## Open questions
-None.
+There are none.
 
 ## Rules that must always hold
 1. Every path that I'm given starts where I said and has the length that I asked for. Each of its moves is one that the calendar allows at that very step.

@@ -82,16 +82,42 @@ The other rules see only the position after a whole move. An unconstrained walk 
 
 **Overflow** goes by one cautious rule. Add to the start the largest usual rise times the length, and each period's largest rise times the number of this walk's steps that it covers, whichever kind it is. That has to fit in an Int, and so does the same sum of the largest falls. Sizes of weight 0 don't count, and a list with no rise, or no fall, adds 0. The fault is `position_overflow` if the usual sizes alone break the rule. Otherwise it's `period_overflow(index)`, for the period that takes the sum out of range.
 
+## Going on from the positions so far
+Say that the shop has had its first four days. Give the same sampler those positions, from step 0 on, and it returns them with a drawn rest.
+
+```stet
+var rng = random.new(1)
+stock = sampler.draw_from([2, 9, 7, 6, 5], edit rng)
+Console.print("{stock}")  // [2, 9, 7, 6, 5, 4, 3, 3, 8, 7, 5, 4, 3, 2, 2]
+
+_ = sampler.draw_from([2, 9, 7, 8], edit rng) catch DiedOut(died) {
+  Console.print("no walk survives step {died.step}")  // It's step 3, which has no delivery.
+  return
+}
+```
+
+The steps keep their numbers, so Sunday is still step 7. Lead changes that you've already had count, and so does a peak that you've already touched. An empty list, or the start alone, gives the path that `draw` would, and a finished path comes back as it is. Nothing is counted again, so one sampler serves any number of these calls, in any order.
+
+If there's no way to finish, it fails with `DiedOut { step }`, and leaves your generator as it was. The step is the first that no walk survives while it keeps to your positions. It's the first of these that applies:
+
+| If your positions | The step is |
+|-|-|
+| Don't begin at the start | 0 |
+| Make a move that the calendar doesn't allow, or break a rule | The first at which they do |
+| Are more than a path has | `length + 1` |
+| Are fine so far, but can't be finished | The one at which the last walk that goes on from them dies |
+
 ## Calls
 | Call | What it does |
 |-|-|
 | `Sampler(rules)` | Counts the completions from every reachable position. If no path exists, it fails with `DiedOut { step }`, the first step that no walk survives. If the rules make no sense, as with a negative weight, it fails with `BadRules`. |
 | `draw(edit rng)` | Returns a path, with a chance that's proportional to the product of its moves' weights, each at its own step. That product is its *weight*. |
+| `draw_from(so_far, edit rng)` | Returns a path that begins with the positions so far. Each way to finish has a chance that's proportional to the product of its moves' weights. If there's no way, it fails with `DiedOut { step }`. |
 | `chance()` | Returns the chance that an unconstrained walk would have qualified. It has a `numerator` and a `denominator`, each a `big.Nat`, and `to_float()`. |
 | `total_weight()` | Returns the sum of the qualifying paths' weights. If each step's moves all differ and have a weight of 1, that's how many there are. |
 | `path_for(ticket)` | Returns the path that holds a ticket, which is a number below `total_weight()`. A path holds as many tickets as its weight. Use it to list paths, or to bring your own randomness. |
 
-`draw` picks a ticket with your generator. A generator has only so many states, so in a long walk its seeds can't reach every path, and it's no good for secrets. If either matters, give `path_for` a uniform ticket of your own.
+`draw` and `draw_from` pick a ticket with your generator. A generator has only so many states, so in a long walk its seeds can't reach every path, and it's no good for secrets. If either matters, give `path_for` a uniform ticket of your own, with a checkpoint for each position so far.
 
 ## Cost
 A sampler keeps an exact count for each position that's reachable at each step, and the counts get longer with the walk. So between limits, memory grows with the square of the length, and without them with the cube. `lead_changes: n` multiplies it by up to 2n + 3, and `peak` by up to 2.
@@ -100,6 +126,7 @@ A sampler keeps an exact count for each position that's reachable at each step, 
 - **Time grows with the list of steps.** Give a size a weight, and don't list it many times.
 - **Periods on top cost as much as the different moves that they make,** even moves that the limits rule out. Forty periods of 0 or 1 make 41 moves, but forty whose sums never coincide make 2^40, which won't fit in memory. The moves are worked out and kept once for each set of periods in effect, and only at steps that some walk reaches.
 - **Each step looks through all of the periods,** once, as it's counted. So use a stride where you can: 50,000 steps that each have their own period take 2 s.
+- **`draw_from` takes about as long as `draw`,** and less as more of the path is given. Drawing a year's rest again after each of its days took 0.05 s, and 365 plain draws took 0.14 s. But if your positions are fine so far and can't be finished, it searches the positions that follow for the step to name. That took 0.13 s in a walk that took 0.6 s to count.
 - **The package sets no limit,** and running out of memory stops your program. So bound any rules that come from strangers.
 
 These were measured on one core:
@@ -119,17 +146,19 @@ These hold for all rules and calendars, as long as memory and the stack don't ru
 - Every path that's returned has the right start and length, makes only moves that the calendar allows at that very step, and meets every limit, checkpoint, end, number of lead changes and peak.
 - Each path that qualifies holds exactly as many tickets as the product of its moves' weights, each at its own step, and no other path holds any. So a uniform ticket gives an exact draw.
 - `draw` makes numbers from your generator's next words, takes the first that's below `total_weight()` as its ticket, and returns that ticket's path. Each ticket comes from equally many lists of words, and the generator is left just after the words that were used. So if the words are uniform and independent, every draw is exact, however long the walk. src/picks.stet has the details.
+- `draw_from` returns a path whenever one that qualifies begins with your positions, and that path begins with exactly them. Otherwise it fails with `DiedOut`, whose step is the first that no walk survives while it keeps to them, and your generator is left as it was.
+- Each way to finish your positions holds exactly as many of their tickets as the product of its remaining moves' weights, and no other path holds any. `draw_from` picks one of those tickets just as `draw` picks among all of them, and returns its path. With the start alone, or no positions, the tickets are `draw`'s own.
 - `total_weight()` is what you'd get by listing every walk. `chance()` is that over the weight of all walks on the same calendar, and is above 0 and at most 1.
 - A sampler is made whenever the rules make sense and some path meets them. Other rules that make sense fail with `DiedOut`, whose step is the first that no walk survives. The rest fail with a `BadRules` that names a fault which they really have. NOTES.md lists the faults. Sizes that break the cautious rule for overflow count as a fault, even if no walk would really overflow. Under rules that pass it, no walk can leave an Int.
-- `Sampler(rules)`, `total_weight()` and `path_for` always finish, and never panic. `draw` never panics. `chance()` always finishes, and panics only if `big`'s `gcd` is wrong.
+- `Sampler(rules)`, `total_weight()` and `path_for` always finish, and never panic. `draw` and `draw_from` never panic, whatever positions you give. `chance()` always finishes, and panics only if `big`'s `gcd` is wrong.
 - No index, sum or conversion in the package goes out of range.
 
 ### Where the proofs stop
 They assume the claims of Stet's `big`, `random` and std, which are proved separately.
-- **The generator.** Nothing proves that its words are random enough. Nor is `draw` proved to finish, since it tries until it gets a ticket. With uniform words, each try is proved to succeed at least half of the time. The tests sample every bit of large tickets, and every step of a long walk.
+- **The generator.** Nothing proves that its words are random enough. Nor are `draw` and `draw_from` proved to finish, since they try until they get a ticket. With uniform words, each try is proved to succeed at least half of the time. The tests sample every bit of large tickets, and every step of a long walk.
 - **Lowest terms.** A chance is proved to be reduced by `big`'s `gcd`. That this leaves no remainder is checked on every call, and that it leaves no common factor is only tested.
 - **The stack.** The proofs allow for running out of it, because `big` recurses. A walk of 200,000 steps is tested.
 - **Floats and text.** `to_float()` is only tested, including that it doesn't panic. So are the messages, and how a chance prints.
-- **Cost.** How many counts each rule needs is tested, and so is that the steps after the walks have died out cost nothing. So is that a calendar's moves are shared among steps, and that sums which coincide are joined and those that are replaced are never worked out. The times and sizes above were only measured.
+- **Cost.** How many counts each rule needs is tested, and so is that the steps after the walks have died out cost nothing. So is that a calendar's moves are shared among steps, and that sums which coincide are joined and those that are replaced are never worked out. A script checks that drawing a year's rest after each day takes at most twice as long as 365 plain draws. The times and sizes above were only measured.
 
 The tests also compare the package with a model that lists every walk, with known formulas, and with the paths that some seeds have to give.

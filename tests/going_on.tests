@@ -145,3 +145,11 @@ test "positions so far may be at the ends of an Int" {
   falling = Rules { steps: plain([-2]), length: 1, start: least + 2 }
   expect step_of_death(falling, [least + 2, most]) == 1
 }
+
+test "the README's shop goes on as it says" {
+  sampler = shop()
+  var rng = random.new(1)
+  expect sampler.draw_from([2, 9, 7, 6, 5], edit rng)
+    == [2, 9, 7, 6, 5, 4, 3, 3, 8, 7, 5, 4, 3, 2, 2]
+  expect sampler.draw_from([2, 9, 7, 8], edit rng) fails DiedOut { step: 3 }
+}
