@@ -142,23 +142,24 @@ These were measured on one core:
 | 1 step with 22 periods on top, which make 4 million different moves, with no limits | 3.1 s | 760 MB | 240 ms |
 
 ## What's proved
-These hold for all rules and calendars, as long as memory and the stack don't run out. src/meaning.stet defines their terms.
-- Every path that's returned has the right start and length, makes only moves that the calendar allows at that very step, and meets every limit, checkpoint, end, number of lead changes and peak.
-- Each path that qualifies holds exactly as many tickets as the product of its moves' weights, each at its own step, and no other path holds any. So a uniform ticket gives an exact draw.
-- `draw` makes numbers from your generator's next words, takes the first that's below `total_weight()` as its ticket, and returns that ticket's path. Each ticket comes from equally many lists of words, and the generator is left just after the words that were used. So if the words are uniform and independent, every draw is exact, however long the walk. src/picks.stet has the details.
-- `draw_from` returns a path whenever one that qualifies begins with your positions, and that path begins with exactly them. Otherwise it fails with `DiedOut`, whose step is the first that no walk survives while it keeps to them, and your generator is left as it was.
-- Each way to finish your positions holds exactly as many of their tickets as the product of its remaining moves' weights, and no other path holds any. `draw_from` picks one of those tickets just as `draw` picks among all of them, and returns its path. With the start alone, or no positions, the tickets are `draw`'s own.
-- `total_weight()` is what you'd get by listing every walk. `chance()` is that over the weight of all walks on the same calendar, and is above 0 and at most 1.
-- A sampler is made whenever the rules make sense and some path meets them. Other rules that make sense fail with `DiedOut`, whose step is the first that no walk survives. The rest fail with a `BadRules` that names a fault which they really have. NOTES.md lists the faults. Sizes that break the cautious rule for overflow count as a fault, even if no walk would really overflow. Under rules that pass it, no walk can leave an Int.
-- `Sampler(rules)`, `total_weight()` and `path_for` always finish, and never panic. `draw` and `draw_from` never panic, whatever positions you give. `chance()` always finishes, and panics only if `big`'s `gcd` is wrong.
-- No index, sum or conversion in the package goes out of range.
+These hold for all rules and calendars, as long as memory and the stack don't run out. A path *qualifies* if it has the right start and length, makes only moves that the calendar allows at that very step, and meets every limit, checkpoint, end, number of lead changes and peak. src/meaning.stet has the exact terms.
+- **Paths.** Every path that you're given qualifies.
+- **Tickets.** Each path that qualifies holds exactly as many tickets as its weight, and no other path holds any. So a uniform ticket gives an exact draw.
+- **Drawing.** `draw` picks a ticket with your generator, and returns the path that holds it. If the generator's numbers are uniform and independent, every ticket is equally likely. No number is used twice. src/picks.stet has the details.
+- **Going on.** If some path that qualifies begins with your positions, `draw_from` returns one that begins with exactly them. It picks as `draw` does, and each way to finish holds as many tickets as the product of its remaining moves' weights. From the start alone, or no positions, it gives the path that `draw` would.
+- **Totals.** `total_weight()` is the sum of the qualifying paths' weights. `chance()` is that over the weight of all walks on the same calendar, and is above 0 and at most 1.
+- **Bad rules.** `Sampler(rules)` fails with `BadRules` just when the rules have one of the faults that NOTES.md lists, and it names one that they really have. Breaking the cautious rule for overflow is such a fault, even if no walk would really overflow.
+- **Dying out.** Any other rules give a sampler if some path qualifies, and otherwise `DiedOut`, with the first step that no walk survives. If your positions can't be finished, `draw_from` fails in the same way, for the walks that keep to them, and leaves your generator as it was.
+- **No overflow.** No walk can leave an Int under rules that are accepted, and no index, sum or conversion in the package goes out of range.
+- **No panics.** `Sampler(rules)`, `draw`, `draw_from`, `total_weight()` and `path_for` never panic, whatever you give them. `chance()` panics only if `big`'s `gcd` is wrong. All of these but `draw` and `draw_from` are also proved to finish.
 
 ### Where the proofs stop
 They assume the claims of Stet's `big`, `random` and std, which are proved separately.
-- **The generator.** Nothing proves that its words are random enough. Nor are `draw` and `draw_from` proved to finish, since they try until they get a ticket. With uniform words, each try is proved to succeed at least half of the time. The tests sample every bit of large tickets, and every step of a long walk.
-- **Lowest terms.** A chance is proved to be reduced by `big`'s `gcd`. That this leaves no remainder is checked on every call, and that it leaves no common factor is only tested.
+- **The generator.** A draw is only as exact as your generator is random, which nothing proves. No seeded generator can reach every path of a long walk. The tests sample every bit of large tickets, and every step of a long walk.
+- **Finishing a draw.** `draw` and `draw_from` try until they get a ticket. If the generator's numbers are uniform, each try is proved to succeed at least half of the time.
+- **Lowest terms.** That a chance is in lowest terms is only tested. It's reduced by `big`'s `gcd`, and every call checks that this leaves no remainder.
 - **The stack.** The proofs allow for running out of it, because `big` recurses. A walk of 200,000 steps is tested.
-- **Floats and text.** `to_float()` is only tested, including that it doesn't panic. So are the messages, and how a chance prints.
-- **Cost.** How many counts each rule needs is tested, and so is that the steps after the walks have died out cost nothing. So is that a calendar's moves are shared among steps, and that sums which coincide are joined and those that are replaced are never worked out. A script checks that drawing a year's rest after each day takes at most twice as long as 365 plain draws. The times and sizes above were only measured.
+- **Floats and text.** `to_float()` is only tested, including that it doesn't panic. It gives 0 for a chance below about 1e-324, though the fraction is never 0. The messages, and how a chance prints, are only tested too.
+- **Cost.** Nothing is proved about time or memory. Tests check how many counts each rule needs, and that steps cost nothing once the walks have died out. They also check that steps share a calendar's moves, that equal sums are joined, and that replaced sums are never worked out. A script checks that drawing a year's rest after each day takes at most twice as long as 365 plain draws. The times and sizes above were only measured.
 
 The tests also compare the package with a model that lists every walk, with known formulas, and with the paths that some seeds have to give.
