@@ -21,3 +21,23 @@ These are gaps that README.md, NOTES.md or the code's comments name. I tried eac
 3. **A period for each step takes the square of the length.** With limits of 0 and 0, so that there's one path, 50,000 steps take 4.4 s, and 200,000 take 87 s.
 4. **`to_float()` gives 0 for a walk that has paths,** and only its comment says so. Take sizes -3 (weight 10), -2 (20), -1 (30), 0 (25) and 10 (15), a start of 2, a length of 3,650, and limits of 0 and 5. It is the nearest float, but a caller may read it as "impossible", or divide by it. Should there be a logarithm too?
 5. **A size that a limit would always stop can still be refused.** Ten steps of -1, 1 or 2^62, between 0 and 5, are `BadRules`, as NOTES.md says. The refusal is clear, and few users will meet it.
+
+## 2027-01-09, a second review, at 749c991
+**No bug was found.**
+
+### What I tried
+I looked where the first review hadn't, again from a program that had added the package.
+- **Very large chances, built from a known answer.** Walks of up to 12,000 steps with weights up to the largest Int, whose fractions have some 750,000 bits, and Fibonacci counts up to 100,000 steps. Lowest terms, the text and the float all matched Python's. A chance with 8 million digits took under a second to work out and print.
+- **2,261 chances on or beside a tie between two floats,** near 1 and all through the subnormals. Each rounded as Python's does.
+- **300 sets of rules with 30 to 120 steps,** too long to list, against a model that counts. They mixed calendars, jagged limits, checkpoints, lead changes and peaks. The totals agreed, and so did 6,030 tickets, most at the edge between two moves, and 2,016 lists of positions so far, of which 1,107 were doomed.
+- **The versions before each of the last two tickets** (79cc2cd and 8fe5922). On 306 sets of rules each, the answers and the seeds' paths were the same. On the three that I timed, today's version is as fast.
+- **Built into a Python library,** and called from four threads with stacks of 256 KB. The answers were the same. I didn't run a JavaScript build.
+- **What a caller sees.** Every fault's message is true to its input. A copied sampler, or one whose rules are edited afterward, draws the same paths. Under `tasks.isolated`, limits on time and memory stop a runaway count, even of 2^40 moves, and the caller goes on.
+- **Hard cases for `draw_from`.** Given the last of 5,001 moves, it took 19 times as long as a plain draw, but that's 3 microseconds. Finding where a doomed year dies out took 6 ms, where the count took 36.
+
+### For the owner to decide
+These are more gaps that README.md or NOTES.md names. The five above still stand.
+1. **A size that's listed many times costs minutes.** A tester may well pass ten years of observed days as `steps`. Take -3 listed 360 times, -2 720 times, -1 1,080 times, 0 900 times and 10 540 times, with a length of 365, a start of 40, a lower limit of 0 and an end of exactly 40. That takes 118 s. With those numbers as weights, or with a period of 0 on top of every step, it takes 0.3 s, for the same total and chance. README warns of it. Should the package count each size once, if seeds can keep their paths?
+2. **Amounts in cents run out of room within months.** Take sizes -1999, -4950, -12900, -799, 25000 and 61234, a start of 100,000 and a lower limit of 0. Sixty steps take 27 s and 4.5 GB, against 0.3 s in whole dollars. README says to round them, and no limit stops the count.
+3. **The step that's named can be far from the mistake.** Take sizes 0, 1, 2 and 3, a length of 365, and an end of at most 100. From [0, 3, 6, …, 102], the budget is already spent at step 34, but `DiedOut` says 365. That's the settled rule, and it misleads most when a user gives real positions. Should they also be told the first of their positions from which there's no way to finish?
+4. **Fresh seeds reach at most 2^64 paths,** though NOTES.md speaks of 2^256 states. `random.new` takes an i128 and uses its low 64 bits, so seeds 5 and 5 + 2^64 give the same path, with no warning. With a new seed for each path, some paths of a coin's 65 steps can never be drawn. Is that still "exact enough"?
