@@ -19,7 +19,7 @@ There are none.
 - A walk dies at the step where it breaks a rule, and not at an earlier one from which that was bound to happen. One that only lacks lead changes or its peak dies at the last step.
 - A seeded generator counts as exact enough for rules 3 and 8. `draw`'s has 2^256 states, so where more paths than that qualify, only `path_for` with a uniform ticket of the caller's can reach them all.
 - A size that could overflow is refused, even if a limit would stop it. Ten steps of -1, 1 or 2^62, between 0 and 5, are `BadRules`, though paths exist.
-- No rules are refused for their cost. Every reachable position is counted, and running out of memory stops the caller's program.
+- No rules are refused for their cost. Every reachable position is counted unless it's plainly too high or too low, and running out of memory stops the caller's program.
 - The limits, the peak and any checkpoint at step 0 apply to the start. If it breaks one, the walks die out at step 0.
 - A start that isn't 0 is a lead, so leaving that side is a lead change. So is a step that jumps over 0.
 - A size of weight 0 is never used, and the weights of a size that's listed twice add up. That goes for a period's sizes too.

@@ -110,7 +110,7 @@ If there's no way to finish, it fails with `DiedOut { step }`, and leaves your g
 ## Calls
 | Call | What it does |
 |-|-|
-| `Sampler(rules)` | Counts the completions from every reachable position. If no path exists, it fails with `DiedOut { step }`, the first step that no walk survives. If the rules make no sense, as with a negative weight, it fails with `BadRules`. |
+| `Sampler(rules)` | Counts the completions from every reachable position, except those that plainly have none. If no path exists, it fails with `DiedOut { step }`, the first step that no walk survives. If the rules make no sense, as with a negative weight, it fails with `BadRules`. |
 | `draw(edit rng)` | Returns a path, with a chance that's proportional to the product of its moves' weights, each at its own step. That product is its *weight*. |
 | `draw_from(so_far, edit rng)` | Returns a path that begins with the positions so far. Each way to finish has a chance that's proportional to the product of its moves' weights. If there's no way, it fails with `DiedOut { step }`. |
 | `chance()` | Returns the chance that an unconstrained walk would have qualified. It has a `numerator` and a `denominator`, each a `big.Nat`, and `to_float()`. |
@@ -122,7 +122,7 @@ If there's no way to finish, it fails with `DiedOut { step }`, and leaves your g
 ## Cost
 A sampler keeps an exact count for each position that's reachable at each step, and the counts get longer with the walk. So between limits, memory grows with the square of the length, and without them with the cube. `lead_changes: n` multiplies it by up to 2n + 3, and `peak` by up to 2.
 - **Sizes that are far apart cost much more,** such as prices in cents, since few of their sums coincide. With k such sizes, the positions at a step can grow with the length to the power k - 1. Round them if you can.
-- **A position is counted even if the end can't be reached from it.** So a strict `end` or checkpoint doesn't save the work that comes before it, though a moving limit does.
+- **A strict `end` or checkpoint saves the work that comes before it.** A position costs next to nothing if it's plainly too high or too low for the end, a later checkpoint or a later limit, even with the smallest or the largest move at every step left. One that can't finish for another reason, such as a peak that's out of reach, is still counted. And if there's no path, finding the step to name visits every reachable position.
 - **Time grows with the list of steps.** Give a size a weight, and don't list it many times.
 - **Periods on top cost as much as the different moves that they make,** even moves that the limits rule out. Forty periods of 0 or 1 make 41 moves, but forty whose sums never coincide make 2^40, which won't fit in memory. The moves are worked out and kept once for each set of periods in effect, and only at steps that some walk reaches.
 - **Each step looks through all of the periods,** once, as it's counted. So use a stride where you can: 50,000 steps that each have their own period take 2 s.
@@ -138,6 +138,7 @@ These were measured on one core:
 | 200 steps of 6 sizes, within 15 of 0, with 20 lead changes and a peak | 0.1 s | 34 MB | 0.3 ms |
 | 1,000 steps of 4 sizes, with no upper limit | 1.6 s | 660 MB | 2 ms |
 | 10,000 steps of 4 sizes, from 0 to 100 | 3.5 s | 2.2 GB | 35 ms |
+| 3,650 steps of 0, 1 or 5 that end at exactly 10, with no limits | 0.05 s | 69 MB | 4 ms |
 | 40 steps of 6 sizes that are far apart, with no limits | 4.7 s | 1 GB | 0.1 ms |
 | 1 step with 22 periods on top, which make 4 million different moves, with no limits | 3.1 s | 760 MB | 240 ms |
 

@@ -41,8 +41,9 @@ pub type Sampler { counts: Counts }
 // The rules that the sampler was made from.
 pub spec fn Sampler.rules(self) -> Rules { @counts.course.rules }
 
-// Counts the completions from every position that a walk can reach. This is where the time and the
-// memory go, so keep the sampler if you want more than one path.
+// Counts the completions from every position that a walk can reach, unless it's plainly too high or
+// too low to have any. This is where the time and the memory go, so keep the sampler if you want
+// more than one path.
 pub fn Sampler.new(rules: Rules) -> Sampler fails BadRules | DiedOut {
   claim (fails BadRules) == not is_valid(rules)
   claim succeeds == (is_valid(rules) and can_last(rules, rules.length))

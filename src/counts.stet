@@ -1,4 +1,4 @@
-// The backward pass, which counts the completions from every state that a walk can reach.
+// The backward pass, which counts the completions from every state that the forward pass kept.
 
 part proofs/counts
 
@@ -17,7 +17,7 @@ import ./schedule { Schedule }
 import ./tickets { finish, holder, holder_from, some_finish_has_a_ticket }
 
 // The completions from each state that a walk can be in after some number of steps. A completion
-// counts as many times as the product of its moves' weights.
+// counts as many times as the product of its moves' weights. A state that's left out has none.
 type Layer = Map<State, Nat>
 
 // `layers` has one for the start, and then one for each step.
@@ -76,7 +76,7 @@ pub fn Counts.resume(self, path: [Int]) -> (State, Nat) fails DiedOut {
   proof survivor_is_counted(self, path)
   proof count_is_weight(self, path, state)
   proof some_finish_has_a_ticket(@course.rules, path)
-  count = @layers[path.size - 1][state]
+  count = @layers[path.size - 1].get(state) else Nat.zero()
   if count.is_zero() {
     fail DiedOut { step: dying_step(@course, @schedule, path, state) }
   }
@@ -121,8 +121,8 @@ fn completions(course: Course, time: Int, state: State, moves: [Move], later: La
     invariant total.value()
       == exact(moves)[..at].sum(done => share(course, time, state, later, done))
 
-    if course.advance(time, state, move) is some(next) {
-      total = total.add(later[next].mul(move.weight))
+    if course.advance(time, state, move) is some(next) and later.get(next) is some(count) {
+      total = total.add(count.mul(move.weight))
     }
   }
 
@@ -184,7 +184,8 @@ fn Counts.choose_move(self, path: [Int], state: State, take ticket: Nat) -> (Sta
     proof share_is_weight(self, path, state, move.exact())
     prove choices[at..][1..] == choices[at + 1..]
     next = @course.advance(path.size - 1, state, move) else continue
-    if ticket.checked_sub(later[next].mul(move.weight)) is some(rest) {
+    count = later.get(next) else continue
+    if ticket.checked_sub(count.mul(move.weight)) is some(rest) {
       ticket = rest
       continue
     }

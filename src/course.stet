@@ -23,7 +23,7 @@ pub data State {
 }
 
 // The positions from `low` to `high`. There are none if `low` is the greater.
-data Window { low: Int = Int.min_value(), high: Int = Int.max_value() }
+pub data Window { low: Int = Int.min_value(), high: Int = Int.max_value() }
 
 // Valid rules, with the checkpoints at each step folded into one window. Only a step that has some
 // is listed, since the walks may die out long before their length.
@@ -109,7 +109,7 @@ fn Course.arrive(self, time: Int, before: State, position: i128) -> State? {
 }
 
 // Returns where the limits, the checkpoints and the end let a walk be after `time` steps.
-fn Course.window_at(self, time: Int) -> Window {
+pub fn Course.window_at(self, time: Int) -> Window {
   require 0 <= time <= @rules.length
   claim every position: Int { result.has(position) == allows(@rules, time, position) }
 

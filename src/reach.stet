@@ -2,7 +2,8 @@
 
 part proofs/reach
 
-import ./course { Course, State, advance_follows_path, prefix_survives, state_matches_path }
+import ./corridor { Corridor, cost_in_states }
+import ./course { Course, State, Window, advance_follows_path, prefix_survives, state_matches_path }
 import ./listing { moves_are_listed, moves_at }
 import ./meaning {
   Walk, can_finish, can_last, can_last_from, dies_out_at, dies_out_from, extended, keeps_to, lasts,
@@ -24,8 +25,11 @@ DiedOut is Shown {
 }
 
 // The states that a walk can be in without having broken a rule, at the start and after each step,
-// and the moves that it has at each step.
+// and the moves that it has at each step. States that plainly can't finish may be left out.
 pub data Reach { states: List<List<State>>, schedule: Schedule }
+
+// The positions that a search looks at.
+type Zone = anywhere | inside(Window) | outside(Window)
 
 pub fn explore(course: Course) -> Reach fails DiedOut {
   claim succeeds == can_last(course.rules, course.rules.length)
@@ -39,7 +43,7 @@ pub fn explore(course: Course) -> Reach fails DiedOut {
   proof start_decides(course)
   start = course.start() else fail DiedOut { step: 0 }
   var layers: List<List<State>> = [[start]]
-  var schedule = Schedule()
+  var schedule = Schedule(), corridor = Corridor.open(), allowance = cost_in_states(course.rules)
   for time in 0..course.rules.length {
     // The layers so far have just the states that a walk can reach.
     invariant layers.size == time + 1 and are_reachable(course, layers)
@@ -50,14 +54,49 @@ pub fn explore(course: Course) -> Reach fails DiedOut {
     invariant every done in 0..=time { can_last(course.rules, done) }
 
     schedule.add_step(course.rules)
-    next = successors(course, time, layers[time], schedule.at(time + 1))
+    moves = schedule.at(time + 1)
+
+    // A corridor is as long as the walk, which may die out far sooner. So it's only made once the
+    // states could cost more than it does.
+    if corridor.is_open() {
+      allowance -= layers[time].size
+      if i128(layers[time].size) * moves.size > allowance { corridor = Corridor(course) }
+    }
+
+    next = successors(course, time, layers[time], moves, :inside(corridor.at(time + 1)))
     proof successors_are_live(course, [], time, layers[time], next)
     proof dead_stay_dead(course.rules, [], time + 1, course.rules.length)
+    if next.is_empty() {
+      fail DiedOut { step: last_death(course, corridor, layers, schedule) }
+    }
+
     layers.push(next)
-    if layers[time + 1].is_empty() { fail DiedOut { step: time + 1 } }
   }
 
   Reach { states: layers, schedule }
+}
+
+// Returns the first step that no walk survives, once the corridor has none left after these layers.
+// The walks that strayed from it may last longer, so this follows them, and just them.
+fn last_death(
+  course: Course,
+  corridor: Corridor,
+  layers: [List<State>],
+  take schedule: Schedule,
+) -> Int {
+  var strays = List<State>()
+  for time in 0..course.rules.length {
+    if schedule.size() == time { schedule.add_step(course.rules) }
+    moves = schedule.at(time + 1)
+    strays = successors(course, time, strays, moves, :anywhere)
+    if time < layers.size {
+      strays += successors(course, time, layers[time], moves, :outside(corridor.at(time + 1)))
+    }
+
+    if strays.is_empty() and time + 1 >= layers.size { return time + 1 }
+  }
+
+  panic("rules that have no path die out by the end")
 }
 
 // Returns the state that a path so far leads to. It dies out at the first position that no walk
@@ -110,7 +149,7 @@ pub fn dying_step(course: Course, schedule: Schedule, path: [Int], state: State)
     invariant are_live(course, path, time, states) and can_last_from(course.rules, path, time)
 
     spec before = states
-    states = successors(course, time, states, schedule.at(time + 1))
+    states = successors(course, time, states, schedule.at(time + 1), :anywhere)
     proof successors_are_live(course, path, time, before, states)
     proof is_first_death(course.rules, path, time + 1)
     if states.is_empty() { return time + 1 }
@@ -119,7 +158,13 @@ pub fn dying_step(course: Course, schedule: Schedule, path: [Int], state: State)
   panic("a path that can't be finished dies out by the end")
 }
 
-fn successors(course: Course, time: Int, states: [State], moves: [Move]) -> List<State> {
+fn successors(
+  course: Course,
+  time: Int,
+  states: [State],
+  moves: [Move],
+  zone: Zone,
+) -> List<State> {
   require 0 <= time < course.rules.length
   proved require exact(moves) == moves_at(course.rules, time + 1)
   claim are_successors(course, time, states, result)
@@ -129,13 +174,20 @@ fn successors(course: Course, time: Int, states: [State], moves: [Move]) -> List
     // The prover can find this by itself, but slowly, and so would each program that imports us.
     invariant are_successors(course, time, states[..at], found.keys())
 
-    add_successors(course, time, state, moves, edit found)
+    add_successors(course, time, state, moves, zone, edit found)
   }
 
   found.keys()
 }
 
-fn add_successors(course: Course, time: Int, state: State, moves: [Move], edit found: Set<State>) {
+fn add_successors(
+  course: Course,
+  time: Int,
+  state: State,
+  moves: [Move],
+  zone: Zone,
+  edit found: Set<State>,
+) {
   require 0 <= time < course.rules.length
   proved require exact(moves) == moves_at(course.rules, time + 1)
   claim every next in old found { found.has(next) }
@@ -145,7 +197,16 @@ fn add_successors(course: Course, time: Int, state: State, moves: [Move], edit f
   }
 
   for move in moves {
+    if not zone.has(i128(state.position) + move.size) { continue }
     if course.advance(time, state, move) is some(next) { _ = found.add(next) }
+  }
+}
+
+fn Zone.has(self, position: i128) -> Bool {
+  match self {
+    :anywhere => true
+    :inside(window) => window.low <= position <= window.high
+    :outside(window) => not window.low <= position <= window.high
   }
 }
 

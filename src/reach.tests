@@ -39,6 +39,28 @@ test "walks die where a limit overtakes them, and not where they were doomed" {
   expect "{DiedOut { step: 3 }}" == "no path meets the rules: all possibilities die out at step 3"
 }
 
+test "walks that can't reach the end still die only where they break a rule" {
+  steps: List<Step> = [Step { size: 1 }, Step { size: 2 }]
+  rules = Rules { steps, length: 10, upper: :fixed(5), end: :exactly(30) }
+  expect positions(rules) fails DiedOut { step: 6 }
+
+  // The one walk that could end this low changes the lead at step 2. Others last to the end.
+  falling = Rules { ..coin(5), start: 1, end: :exactly(-4), lead_changes: 0 }
+  expect positions(falling) fails DiedOut { step: 5 }
+}
+
+test "a corridor may reach the ends of an Int" {
+  (least, most) = (Int.min_value(), Int.max_value())
+  rules = Rules { steps: [Step { size: least }, Step { size: most }], length: 1 }
+  expect positions(Rules { ..rules, end: :at_most(least) }) == [[0], [least]]
+  expect positions(Rules { ..rules, end: :at_least(most) }) == [[0], [most]]
+  expect positions(Rules {
+    steps: [Step { size: most }],
+    length: 1,
+    end: :exactly(least),
+  }) fails DiedOut { step: 1 }
+}
+
 test "an end of the wrong parity, or an empty range, can't be met" {
   expect positions(Rules { ..coin(5), end: :exactly(0) }) fails DiedOut { step: 5 }
   expect positions(Rules { ..coin(5), end: :between(1, -1) }) fails DiedOut { step: 5 }

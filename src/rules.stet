@@ -186,7 +186,7 @@ fn longest_step(steps: [Step], direction: Int) -> i128 {
 }
 
 // Returns how many steps it covers, in a walk of this length.
-fn Period.count_covered(self, length: Int) -> Int {
+internal fn Period.count_covered(self, length: Int) -> Int {
   proved require is_valid_period(self) and length >= 0
   claim result == times_covered(self, length)
 

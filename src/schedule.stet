@@ -28,6 +28,9 @@ pub spec fn Schedule.follows(self, rules: Rules, count: Int) -> Bool {
 
 pub fn Schedule.new() -> Schedule { Schedule { steps: [], known: Map() } }
 
+// Returns how many steps it has worked out.
+pub fn Schedule.size(self) -> Int { @steps.size }
+
 // Works out the moves at the next step.
 pub fn Schedule.add_step(edit self, rules: Rules) {
   proved require is_valid(rules) and @follows(rules, @steps.size)

@@ -3,7 +3,7 @@
 
 import random
 import tasks
-import walks { Checkpoint, Period, Rules, Sampler, Step }
+import walks { Checkpoint, DiedOut, Period, Rules, Sampler, Step }
 
 data Outcome { chance: F64, path: List<Int> }
 
@@ -42,8 +42,18 @@ fn check_falling_checkpoint() {
   }
 }
 
+fn check_impossible_end() {
+  _ = Sampler(Rules { steps: rare_moves(1), length: 3650, end: :exactly(-1) }) catch DiedOut(died) {
+    if died.step != 3650 { panic("the walks die out at the wrong step") }
+    return
+  }
+
+  panic("an impossible end is met")
+}
+
 fn main() {
   check_strict_end(3650, 100, 1.34137e-23)
   check_strict_end(7300, 350, 1.28620e-52)
   check_falling_checkpoint()
+  check_impossible_end()
 }

@@ -2,7 +2,7 @@
 
 part of course
 
-spec fn Window.has(self, position: Int) -> Bool { @low <= position <= @high }
+pub spec fn Window.has(self, position: Int) -> Bool { @low <= position <= @high }
 
 // Whether each step's window has just the positions that meet all of its checkpoints.
 spec fn are_folded(checkpoints: [Checkpoint], windows: Map<Int, Window>) -> Bool {
