@@ -1,8 +1,17 @@
 // Works back from the end, to find the positions that are plainly too high or too low to qualify.
 
+part proofs/corridor
+
 import ./course { Course, Window }
+import ./listing {
+  are_between, moves_are_listed, moves_at, moves_under, sums_are_within, usable_is_within,
+}
+import ./meaning {
+  Walk, allows, can_pass, covers, is_valid, is_valid_period, qualifies, times_covered,
+}
 import ./moves { Distance }
-import ./rules { Period, Rules, Step }
+import ./proofs/room { walk_fits }
+import ./rules { Period, Rules, Step, covered_by_strides }
 
 // For the start and each step, a window that no qualifying path is outside of. A position that's
 // inside may still have no way to finish. It has no windows while it's open.
@@ -11,20 +20,37 @@ pub type Corridor { windows: List<Window> }
 // The smallest and the largest move at a step.
 data Span { least: Distance, most: Distance }
 
+// Whether every path that qualifies stays inside.
+pub spec fn Corridor.suits(self, rules: Rules) -> Bool {
+  every time, window in @windows { leaves_no_path_out(rules, time, window) }
+}
+
 // Returns a corridor that leaves nothing out, and costs nothing to make.
 pub fn Corridor.open() -> Corridor { Corridor { windows: [] } }
 
 // A position is left out if it breaks a rule, or if even the smallest move would take it above the
 // next window, or the largest below it.
 pub fn Corridor.new(course: Course) -> Corridor {
+  claim result.suits(course.rules)
+
   length = course.rules.length
   spans = spans_of(course.rules)
   var windows = List.filled(length + 1, Window { low: 1, high: 0 })
   windows[length] = course.window_at(length)
   for time in reverse 0..length {
+    invariant windows.size == length + 1
+    invariant every done in time..=length { leaves_no_path_out(course.rules, done, windows[done]) }
+
     (allowed, later) = (course.window_at(time), windows[time + 1])
     low = max(i128(allowed.low), later.low - spans[time].most)
     high = min(i128(allowed.high), later.high - spans[time].least)
+    prove every position: Int {
+      if can_pass(course.rules, time, position) { low <= position <= high }
+    } by {
+      path_moves_on(course.rules, time, position, spans[time], later)
+    }
+
+    proof if low > high { empty_window_is_final(course.rules, time) }
 
     // No path qualifies, so the windows that are left stay empty.
     if low > high { break }
@@ -41,6 +67,9 @@ pub fn Corridor.at(self, time: Int) -> Window { @windows.get(time) else Window {
 // Returns roughly how many states could be listed for what it costs to make a corridor. Each step
 // takes about as much room as a state, and each period that covers it far less time.
 pub fn cost_in_states(rules: Rules) -> i128 {
+  proved require is_valid(rules)
+  claim 0 <= result <= 1 << 120
+
   var covered: i128 = 0
   for period in rules.periods { covered += period.count_covered(rules.length) }
   rules.length + covered / 16
@@ -49,23 +78,78 @@ pub fn cost_in_states(rules: Rules) -> i128 {
 // Returns each step's span, with step 1 first. It doesn't list the moves, which could be far too
 // many at a step that no walk reaches.
 fn spans_of(rules: Rules) -> List<Span> {
-  var spans = List.filled(rules.length, span_of(rules.steps))
-  for period in rules.periods { apply_period(period, edit spans) }
+  proved require is_valid(rules)
+  claim are_spans(rules, rules.periods.size, result)
+
+  usual = span_of(rules.steps)
+  proof usable_is_within(rules.steps, usual.least, usual.most)
+  var spans = List.filled(rules.length, usual)
+  for index, period in rules.periods {
+    invariant are_spans(rules, index, spans) and are_short(spans, index)
+
+    own = span_of(period.steps)
+    spec before = spans
+    apply_period(period, own, edit spans)
+    prove every time, span in spans {
+      are_between(
+        moves_under(rules.steps, rules.periods[..index + 1], time + 1),
+        span.least,
+        span.most,
+      )
+    } by {
+      moves = moves_under(rules.steps, rules.periods[..index], time + 1)
+      usable_is_within(period.steps, own.least, own.most)
+      sums_are_within(
+        moves,
+        period.steps,
+        before[time].least,
+        before[time].most,
+        own.least,
+        own.most,
+      )
+      prove rules.periods[..index + 1][..index] == rules.periods[..index]
+    }
+  }
+
   spans
 }
 
-fn apply_period(period: Period, edit spans: List<Span>) {
-  own = span_of(period.steps)
+fn apply_period(period: Period, own: Span, edit spans: List<Span>) {
+  proved require is_valid_period(period) and are_short([own], 0) and are_short(spans, 1 << 56)
+  claim spans.size == old spans.size
+  claim every time, span in spans {
+    if covers(period, time + 1) {
+      is_changed(period, own, (old spans)[time], span)
+    } else {
+      span == (old spans)[time]
+    }
+  }
+
+  proof covered_by_strides(period, spans.size)
   for count in 0..period.count_covered(spans.size) {
+    invariant spans.size == old spans.size
+    invariant every time, span in spans {
+      if covers(period, time + 1) and time + 1 < period.first + count * period.stride {
+        is_changed(period, own, (old spans)[time], span)
+      } else {
+        span == (old spans)[time]
+      }
+    }
+
+    proof next_covered(period, old spans.size, count)
     edit span = spans[period.first + count * period.stride - 1]
     span = match period.kind {
       :instead => own
       :on_top => Span { least: span.least + own.least, most: span.most + own.most }
     }
   }
+
+  proof next_covered(period, spans.size, times_covered(period, spans.size))
 }
 
 fn span_of(steps: [Step]) -> Span {
+  claim result.has_sizes(steps) and are_short([result], 0)
+
   var least = Int.max_value(), most = Int.min_value()
   for step in steps {
     if step.weight > 0 {

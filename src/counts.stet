@@ -7,14 +7,14 @@ import big { Nat }
 import ./course { Course, State, advance_follows_path, state_matches_path }
 import ./listing { SpecMove, moves_are_listed, moves_at }
 import ./meaning {
-  can_finish, can_last, dies_out_at, dies_out_from, extended, finishes, qualifies,
+  Walk, can_finish, can_last, can_pass, dies_out_at, dies_out_from, extended, finishes, qualifies,
   qualifying_weight, survives, weight_after, weight_through,
 }
 import ./moves { Move, exact }
-import ./reach { DiedOut, Reach, are_successors, dying_step, explore, follow }
+import ./reach { DiedOut, Reach, beginning_survives, keeps_paths, dying_step, explore, follow }
 import ./rules { Rules }
 import ./schedule { Schedule }
-import ./tickets { finish, holder, holder_from, some_finish_has_a_ticket }
+import ./tickets { finish, holder, holder_from, some_finish_has_a_ticket, some_ticket_has_a_finish }
 
 // The completions from each state that a walk can be in after some number of steps. A completion
 // counts as many times as the product of its moves' weights. A state that's left out has none.
@@ -45,7 +45,7 @@ pub fn Counts.new(take course: Course) -> Counts fails DiedOut {
     invariant are_counted(course, layers, time)
     invariant every state in reachable[time] { layers[time].has(state) }
 
-    prove are_successors(course, time, reachable[time], reachable[time + 1])
+    prove keeps_paths(course, time, reachable[time], reachable[time + 1])
     layers[time] =
       count_layer(course, time, reachable[time], schedule.at(time + 1), layers[time + 1])
   }
@@ -74,7 +74,8 @@ pub fn Counts.resume(self, path: [Int]) -> (State, Nat) fails DiedOut {
 
   state = follow(@course, @schedule, path)
   proof survivor_is_counted(self, path)
-  proof count_is_weight(self, path, state)
+  proof if @lists(path, state) { count_is_weight(self, path, state) }
+  proof some_ticket_has_a_finish(@course.rules, path)
   proof some_finish_has_a_ticket(@course.rules, path)
   count = @layers[path.size - 1].get(state) else Nat.zero()
   if count.is_zero() {

@@ -142,6 +142,13 @@ pub spec fn finishes(rules: Rules, so_far: [Int], path: [Int]) -> Bool {
   qualifies(rules, path) and so_far.size <= path.size and path[..so_far.size] == so_far
 }
 
+// Whether some path that qualifies is at this position after `time` steps.
+pub spec fn can_pass(rules: Rules, time: Int, position: Int) -> Bool {
+  0 <= time <= rules.length and any walk: Walk {
+    qualifies(rules, walk.positions) and walk.positions[time] == position
+  }
+}
+
 // This lets `any` range over paths of every size, and not just those that fit in memory.
 pub spec data Walk { positions: List<Int> }
 

@@ -6,8 +6,8 @@ import ./corridor { Corridor, cost_in_states }
 import ./course { Course, State, Window, advance_follows_path, prefix_survives, state_matches_path }
 import ./listing { moves_are_listed, moves_at }
 import ./meaning {
-  Walk, can_finish, can_last, can_last_from, dies_out_at, dies_out_from, extended, keeps_to, lasts,
-  survives,
+  Walk, can_finish, can_last, can_last_from, can_pass, qualifies, dies_out_at, dies_out_from,
+  extended, keeps_to, lasts, survives,
 }
 import ./moves { Move, exact }
 import ./rules { Rules }
@@ -45,27 +45,36 @@ pub fn explore(course: Course) -> Reach fails DiedOut {
   var layers: List<List<State>> = [[start]]
   var schedule = Schedule(), corridor = Corridor.open(), allowance = cost_in_states(course.rules)
   for time in 0..course.rules.length {
-    // The layers so far have just the states that a walk can reach.
-    invariant layers.size == time + 1 and are_reachable(course, layers)
-    invariant are_live(course, [], time, layers[time])
-    invariant schedule.follows(course.rules, time)
+    // The layers so far have all the states that a walk can reach within the corridor.
+    invariant layers.size == time + 1 and are_explored(course, corridor, layers)
+    invariant corridor.suits(course.rules) and schedule.follows(course.rules, time)
 
-    // This is why the step that's named is the first.
-    invariant every done in 0..=time { can_last(course.rules, done) }
+    // So some walk has lasted this long.
+    invariant every state in layers[time] { is_reached(course, [], time, state) }
+    invariant can_last(course.rules, time)
 
     schedule.add_step(course.rules)
     moves = schedule.at(time + 1)
 
     // A corridor is as long as the walk, which may die out far sooner. So it's only made once the
     // states could cost more than it does.
+    spec earlier = corridor
     if corridor.is_open() {
       allowance -= layers[time].size
       if i128(layers[time].size) * moves.size > allowance { corridor = Corridor(course) }
     }
 
+    proof narrowing_keeps_layers(course, earlier, corridor, layers)
     next = successors(course, time, layers[time], moves, :inside(corridor.at(time + 1)))
-    proof successors_are_live(course, [], time, layers[time], next)
-    proof dead_stay_dead(course.rules, [], time + 1, course.rules.length)
+    proof successors_are_reached(
+      course,
+      [],
+      time,
+      layers[time],
+      next,
+      :inside(corridor.at(time + 1)),
+    )
+    proof if next.size == 0 { empty_corridor_has_no_path(course, corridor, layers) }
     if next.is_empty() {
       fail DiedOut { step: last_death(course, corridor, layers, schedule) }
     }
@@ -73,6 +82,7 @@ pub fn explore(course: Course) -> Reach fails DiedOut {
     layers.push(next)
   }
 
+  proof corridor_keeps_paths(course, corridor, layers)
   Reach { states: layers, schedule }
 }
 
@@ -84,15 +94,30 @@ fn last_death(
   layers: [List<State>],
   take schedule: Schedule,
 ) -> Int {
+  proved require is_exhausted(course, corridor, layers)
+    and not can_last(course.rules, course.rules.length)
+  proved require schedule.follows(course.rules, layers.size)
+  claim dies_out_at(course.rules, result)
+
+  proof start_decides(course)
   var strays = List<State>()
   for time in 0..course.rules.length {
+    invariant schedule.follows(course.rules, max(time, layers.size))
+
+    // Together, these are just the states that a walk can be in, and there are still some.
+    invariant are_live(course, [], time, strays + layer_at(layers, time))
+    invariant can_last(course.rules, time)
+
     if schedule.size() == time { schedule.add_step(course.rules) }
     moves = schedule.at(time + 1)
+    spec before = strays + layer_at(layers, time)
     strays = successors(course, time, strays, moves, :anywhere)
     if time < layers.size {
       strays += successors(course, time, layers[time], moves, :outside(corridor.at(time + 1)))
     }
 
+    proof successors_are_live(course, [], time, before, strays + layer_at(layers, time + 1))
+    proof is_first_death(course.rules, [], time + 1)
     if strays.is_empty() and time + 1 >= layers.size { return time + 1 }
   }
 
@@ -167,12 +192,12 @@ fn successors(
 ) -> List<State> {
   require 0 <= time < course.rules.length
   proved require exact(moves) == moves_at(course.rules, time + 1)
-  claim are_successors(course, time, states, result)
+  claim are_successors(course, time, states, result, zone)
 
   var found = Set<State>()
   for at, state in states {
     // The prover can find this by itself, but slowly, and so would each program that imports us.
-    invariant are_successors(course, time, states[..at], found.keys())
+    invariant are_successors(course, time, states[..at], found.keys(), zone)
 
     add_successors(course, time, state, moves, zone, edit found)
   }
@@ -193,7 +218,9 @@ fn add_successors(
   claim every next in old found { found.has(next) }
   claim every next in found { (old found).has(next) or leads_to(course, time, state, next) }
   claim every move in moves_at(course.rules, time + 1) {
-    if course.next_state(time, state, move) is some(next) { found.has(next) }
+    if course.next_state(time, state, move) is some(next) and zone.has(next.position) {
+      found.has(next)
+    }
   }
 
   for move in moves {
@@ -210,20 +237,41 @@ fn Zone.has(self, position: i128) -> Bool {
   }
 }
 
-// Whether the layers have just the states that a walk can reach, for as many steps as they cover.
+// Whether the layers have every state that a qualifying path goes through, for as many steps as
+// they cover.
 pub spec fn are_reachable(course: Course, layers: [List<State>]) -> Bool {
   1 <= layers.size <= course.rules.length + 1
     and (course.start() is some(start) and layers[0] == [start])
     and every time in 0..layers.size - 1 {
-      are_successors(course, time, layers[time], layers[time + 1])
+      keeps_paths(course, time, layers[time], layers[time + 1])
     }
 }
 
-pub spec fn are_successors(course: Course, time: Int, states: [State], later: [State]) -> Bool {
+// Whether a move from these states leads to a later one, or else to where no path qualifies.
+pub spec fn keeps_paths(course: Course, time: Int, states: [State], later: [State]) -> Bool {
+  0 <= time < course.rules.length and every state in states {
+    every move in moves_at(course.rules, time + 1) {
+      if course.next_state(time, state, move) is some(next) {
+        later.has(next) or not can_pass(course.rules, time + 1, next.position)
+      }
+    }
+  }
+}
+
+// Whether a move leads to each of the later states, and they include all that are in the zone.
+spec fn are_successors(
+  course: Course,
+  time: Int,
+  states: [State],
+  later: [State],
+  zone: Zone,
+) -> Bool {
   0 <= time < course.rules.length
     and (every state in states {
       every move in moves_at(course.rules, time + 1) {
-        if course.next_state(time, state, move) is some(next) { later.has(next) }
+        if course.next_state(time, state, move) is some(next) and zone.has(next.position) {
+          later.has(next)
+        }
       }
     })
     and every next in later {

@@ -72,6 +72,29 @@ pub proof fn some_finish_has_a_ticket(rules: Rules, so_far: [Int]) {
   }
 }
 
+pub proof fn some_ticket_has_a_finish(rules: Rules, so_far: [Int]) {
+  require so_far.size > 0
+  decreases max(rules.length + 1 - so_far.size, 0)
+  claim if not can_finish(rules, so_far) { weight_after(rules, so_far) == 0 }
+
+  if so_far.size > rules.length {
+    prove if qualifies(rules, so_far) {
+      finishes(rules, so_far, Walk { positions: so_far }.positions)
+    }
+  } else if not can_finish(rules, so_far) {
+    prove every move in moves_at(rules, so_far.size) {
+      weight_after(rules, extended(so_far, move)) == 0
+    } by {
+      longer = extended(so_far, move)
+      prove every walk: Walk {
+        if finishes(rules, longer, walk.positions) { finishes(rules, so_far, walk.positions) }
+      }
+
+      some_ticket_has_a_finish(rules, longer)
+    }
+  }
+}
+
 pub proof fn some_path_has_a_ticket(rules: Rules) {
   require is_valid(rules), can_last(rules, rules.length)
   claim qualifying_weight(rules) > 0

@@ -22,7 +22,9 @@ spec fn is_counted(course: Course, time: Int, layer: Layer, later: Layer) -> Boo
 
 spec fn has_successors(course: Course, time: Int, state: State, later: Layer) -> Bool {
   0 <= time < course.rules.length and every move in moves_at(course.rules, time + 1) {
-    if course.next_state(time, state, move) is some(next) { later.has(next) }
+    if course.next_state(time, state, move) is some(next) {
+      later.has(next) or not can_pass(course.rules, time + 1, next.position)
+    }
   }
 }
 
@@ -42,18 +44,17 @@ proof fn weight_through_is_sum(rules: Rules, path: [Int], moves: [SpecMove]) {
   if moves.size > 0 { weight_through_is_sum(rules, path, moves[1..]) }
 }
 
-proof fn dead_path_has_no_weight(rules: Rules, path: [Int]) {
-  require path.size > 0, not survives(rules, path)
-  decreases rules.length + 1 - path.size
-  claim weight_after(rules, path) == 0
+// A path that can be finished has broken no rule, and ends where a qualifying path passes.
+proof fn hopeful_path_survives(rules: Rules, path: [Int]) {
+  require path.size > 0
+  claim if can_finish(rules, path) {
+    survives(rules, path) and can_pass(rules, path.size - 1, path[path.size - 1])
+  }
 
-  if path.size <= rules.length {
-    prove every move in moves_at(rules, path.size) {
-      weight_after(rules, extended(path, move)) == 0
-    } by {
-      longer = extended(path, move)
-      dead_path_has_no_weight(rules, longer)
-    }
+  prove every walk: Walk {
+    if finishes(rules, path, walk.positions) { survives(rules, path) }
+  } by {
+    beginning_survives(rules, walk.positions, path.size)
   }
 }
 
@@ -65,16 +66,25 @@ spec fn Counts.lists(self, path: [Int], state: State) -> Bool {
     and @layers[path.size - 1].has(state)
 }
 
-// The counts have every state that a walk can reach, whether or not it can finish.
+// The counts have every state from which a walk can finish.
 proof fn survivor_is_counted(counts: Counts, path: [Int]) {
   require survives(counts.course.rules, path)
   decreases path.size
-  claim counts.course.state_after(path) is some(state) and counts.lists(path, state)
+  claim if can_finish(counts.course.rules, path) {
+    counts.course.state_after(path) is some(state) and counts.lists(path, state)
+  }
 
   course = counts.course
   state_matches_path(course, path)
   time = path.size - 1
   if time > 0 {
+    hopeful_path_survives(course.rules, path)
+    prove every walk: Walk {
+      if finishes(course.rules, path, walk.positions) {
+        finishes(course.rules, path[..time], walk.positions)
+      }
+    }
+
     survivor_is_counted(counts, path[..time])
     state_matches_path(course, path[..time])
     moves_are_listed(course.rules, time, path[time] - path[time - 1])
@@ -110,7 +120,8 @@ proof fn share_is_weight(counts: Counts, path: [Int], state: State, move: SpecMo
   decreases (counts.course.rules.length + 1 - path.size, 0)
   claim share(counts.course, path.size - 1, state, counts.layers[path.size], move)
     == move.weight * weight_after(counts.course.rules, extended(path, move))
-  claim if counts.course.next_state(path.size - 1, state, move) is some(next) {
+  claim if counts.course.next_state(path.size - 1, state, move) is some(next)
+      and counts.layers[path.size].has(next) {
     counts.lists(extended(path, move), next)
       and extended(path, move) == path + [next.position]
       and counts.layers[path.size][next].value()
@@ -121,9 +132,10 @@ proof fn share_is_weight(counts: Counts, path: [Int], state: State, move: SpecMo
   time = path.size - 1
   prove has_successors(course, time, state, counts.layers[time + 1])
   advance_follows_path(course, path, state, move)
-  if course.next_state(time, state, move) is some(next) {
+  if course.next_state(time, state, move) is some(next) and counts.layers[time + 1].has(next) {
     count_is_weight(counts, extended(path, move), next)
   } else {
-    dead_path_has_no_weight(course.rules, extended(path, move))
+    hopeful_path_survives(course.rules, extended(path, move))
+    some_ticket_has_a_finish(course.rules, extended(path, move))
   }
 }

@@ -67,6 +67,42 @@ pub proof fn usable_is_between(steps: [Step]) {
   if steps.size > 0 { usable_is_between(steps[..steps.size - 1]) }
 }
 
+pub proof fn usable_is_within(steps: [Step], low: Int, high: Int) {
+  require every step in steps {
+    if step.weight > 0 { low <= step.size <= high }
+  }
+
+  decreases steps.size
+  claim are_between(usable(steps), low, high)
+
+  if steps.size > 0 { usable_is_within(steps[..steps.size - 1], low, high) }
+}
+
+pub proof fn sums_are_within(
+  moves: [SpecMove],
+  extras: [Step],
+  low: Int,
+  high: Int,
+  least: Int,
+  most: Int,
+) {
+  require are_between(moves, low, high)
+  require every extra in extras {
+    if extra.weight > 0 { least <= extra.size <= most }
+  }
+
+  decreases extras.size
+  claim are_between(sums(moves, extras), low + least, high + most)
+
+  if extras.last() is some(extra) {
+    before = extras[..extras.size - 1]
+    sums_are_within(moves, before, low, high, least, most)
+    if extra.weight > 0 {
+      with_sums_is_between(sums(moves, before), moves, extra, low + least, high + most)
+    }
+  }
+}
+
 proof fn with_sums_is_between(
   found: [SpecMove],
   moves: [SpecMove],

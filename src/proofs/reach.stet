@@ -74,7 +74,7 @@ proof fn successors_are_live(
   later: [State],
 ) {
   require so_far.size <= time + 1, are_live(course, so_far, time, states)
-  require are_successors(course, time, states, later)
+  require are_successors(course, time, states, later, :anywhere)
   claim are_live(course, so_far, time + 1, later)
   claim (later.size > 0) == can_last_from(course.rules, so_far, time + 1)
 
@@ -85,6 +85,22 @@ proof fn successors_are_live(
   } by {
     survivor_is_listed(course, so_far, states, later, walk.positions)
   }
+
+  successors_are_reached(course, so_far, time, states, later, :anywhere)
+}
+
+proof fn successors_are_reached(
+  course: Course,
+  so_far: [Int],
+  time: Int,
+  states: [State],
+  later: [State],
+  zone: Zone,
+) {
+  require so_far.size <= time + 1, every state in states { is_reached(course, so_far, time, state) }
+  require are_successors(course, time, states, later, zone)
+  claim every next in later { is_reached(course, so_far, time + 1, next) }
+  claim if later.size > 0 { can_last_from(course.rules, so_far, time + 1) }
 
   prove every next in later { is_reached(course, so_far, time + 1, next) } by {
     prove every state in states {
@@ -104,7 +120,7 @@ proof fn survivor_is_listed(
 ) {
   require survives(course.rules, path), keeps_to(path, so_far)
   require are_live(course, so_far, path.size - 2, states)
-  require are_successors(course, path.size - 2, states, later)
+  require are_successors(course, path.size - 2, states, later, :anywhere)
   claim course.state_after(path) is some(state) and later.has(state)
 
   state_matches_path(course, path)
@@ -131,6 +147,112 @@ proof fn successor_is_reached(course: Course, so_far: [Int], time: Int, state: S
     }
   } by {
     advance_follows_path(course, walk.positions, state, move)
+  }
+}
+
+// Whether there are states in each layer, and all those that a walk can reach within the corridor.
+spec fn are_explored(course: Course, corridor: Corridor, layers: [List<State>]) -> Bool {
+  1 <= layers.size <= course.rules.length + 1
+    and (course.start() is some(start) and layers[0] == [start])
+    and (every states in layers { states.size > 0 })
+    and every time in 0..layers.size - 1 {
+      are_successors(course, time, layers[time], layers[time + 1], :inside(corridor.at(time + 1)))
+    }
+}
+
+// Whether no walk in the corridor lasts longer than these layers, either.
+spec fn is_exhausted(course: Course, corridor: Corridor, layers: [List<State>]) -> Bool {
+  are_explored(course, corridor, layers)
+    and layers.size <= course.rules.length
+    and are_successors(
+      course,
+      layers.size - 1,
+      layers[layers.size - 1],
+      [],
+      :inside(corridor.at(layers.size)),
+    )
+}
+
+spec fn layer_at(layers: [List<State>], time: Int) -> [State] {
+  if 0 <= time < layers.size { layers[time] } else { [] }
+}
+
+proof fn narrowing_keeps_layers(
+  course: Course,
+  earlier: Corridor,
+  corridor: Corridor,
+  layers: [List<State>],
+) {
+  require are_explored(course, earlier, layers), earlier.is_open() or identical(earlier, corridor)
+  claim are_explored(course, corridor, layers)
+}
+
+proof fn corridor_keeps_paths(course: Course, corridor: Corridor, layers: [List<State>]) {
+  require corridor.suits(course.rules), are_explored(course, corridor, layers)
+  claim are_reachable(course, layers)
+
+  prove every time in 0..layers.size - 1 {
+    keeps_paths(course, time, layers[time], layers[time + 1])
+  } by {
+    window_keeps_paths(course, corridor, time, layers[time], layers[time + 1])
+  }
+}
+
+proof fn window_keeps_paths(
+  course: Course,
+  corridor: Corridor,
+  time: Int,
+  states: [State],
+  later: [State],
+) {
+  require corridor.suits(course.rules), 0 <= time < course.rules.length
+  require are_successors(course, time, states, later, :inside(corridor.at(time + 1)))
+  claim keeps_paths(course, time, states, later)
+}
+
+// A qualifying path's state is in each layer.
+proof fn path_is_listed(course: Course, layers: [List<State>], walk: Walk, time: Int) {
+  require are_reachable(course, layers),
+    qualifies(course.rules, walk.positions),
+    0 <= time < layers.size
+  decreases time
+  claim course.state_after(walk.positions[..time + 1]) is some(state) and layers[time].has(state)
+
+  path = walk.positions
+  beginning_survives(course.rules, path, time + 1)
+  state_matches_path(course, path[..time + 1])
+  if time > 0 {
+    path_is_listed(course, layers, walk, time - 1)
+    beginning_survives(course.rules, path, time)
+    state_matches_path(course, path[..time])
+    moves_are_listed(course.rules, time, path[time] - path[time - 1])
+    prove path[..time + 1][..time] == path[..time]
+    prove can_pass(course.rules, time, path[time])
+    prove keeps_paths(course, time - 1, layers[time - 1], layers[time])
+  }
+}
+
+pub proof fn beginning_survives(rules: Rules, path: [Int], size: Int) {
+  require survives(rules, path), 1 <= size <= path.size
+  decreases path.size - size
+  claim survives(rules, path[..size])
+
+  if size < path.size {
+    beginning_survives(rules, path, size + 1)
+    prefix_survives(rules, path[..size + 1])
+  }
+}
+
+proof fn empty_corridor_has_no_path(course: Course, corridor: Corridor, layers: [List<State>]) {
+  require corridor.suits(course.rules), is_exhausted(course, corridor, layers)
+  claim not can_last(course.rules, course.rules.length)
+
+  corridor_keeps_paths(course, corridor, layers)
+  window_keeps_paths(course, corridor, layers.size - 1, layers[layers.size - 1], [])
+  longer = layers + [List<State>()]
+  prove are_reachable(course, longer)
+  prove every walk: Walk { not qualifies(course.rules, walk.positions) } by {
+    if qualifies(course.rules, walk.positions) { path_is_listed(course, longer, walk, layers.size) }
   }
 }
 

@@ -26,7 +26,7 @@ proof fn periods_add_distance(rules: Rules, count: Int, direction: Int) {
   if count < rules.periods.size { periods_add_distance(rules, count + 1, direction) }
 }
 
-proof fn covered_by_strides(period: Period, time: Int) {
+pub proof fn covered_by_strides(period: Period, time: Int) {
   require is_valid_period(period), time >= 0
   decreases time
 
