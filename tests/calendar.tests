@@ -84,18 +84,18 @@ test "a period's numbers may be as large as an Int" {
   expect chance_of(Rules { ..rules, length: 0 }) == "1/1"
 }
 
-// The order is what seeds rely on. Joining the two 1s would give [0, 1] the first two tickets.
-test "a size that's listed twice keeps both of its places among the tickets" {
-  steps = plain([1, 0, 1])
+test "a repeated size has its tickets at the first place where it has weight" {
+  steps = weighted([(1, 0), (-1, 1), (1, 1), (-1, 1)])
   sampler = Sampler(
     each(
       Rules { steps, length: 1 },
       Rules { steps: plain([7]), length: 1, periods: [Period { kind: :instead, steps, first: 1 }] },
+      Rules { steps: plain([0]), length: 1, periods: [on_top(steps)] },
     )
   )
 
-  for ticket, step in steps {
-    expect sampler.path_for(Nat.from_u64(u64(ticket))) == [0, step.size]
+  for ticket, position in [-1, -1, 1] {
+    expect sampler.path_for(Nat.from_u64(u64(ticket))) == [0, position]
   }
 }
 
