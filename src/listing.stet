@@ -16,6 +16,9 @@ pub spec fn moves_at(rules: Rules, step: Int) -> [SpecMove] {
   moves_under(rules.steps, rules.periods, step)
 }
 
+// No size is among a step's moves twice, so a step costs only as much as its different sizes.
+pub proof fn moves_all_differ(rules: Rules, step: Int) { claim all_differ(moves_at(rules, step)) }
+
 // The list has just the moves that the calendar allows at that step, with the weights that it
 // gives.
 pub proof fn moves_are_listed(rules: Rules, step: Int, size: Int) {
@@ -81,6 +84,12 @@ pub spec fn usable(steps: [Step]) -> [SpecMove] {
 
 pub spec fn have_weights(moves: [SpecMove]) -> Bool {
   every move in moves { move.weight > 0 }
+}
+
+pub spec fn all_differ(moves: [SpecMove]) -> Bool {
+  every at, move in moves {
+    every earlier in 0..at { moves[earlier].size != move.size }
+  }
 }
 
 // The weight of a move of this size, which may be listed more than once.

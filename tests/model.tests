@@ -221,6 +221,38 @@ test "each path that qualifies holds as many tickets as its weight" (seed: u64) 
   }
 }
 
+// Lists each size once, at the first place where it has some weight.
+fn joined(steps: [Step]) -> List<Step> {
+  var found = List<Step>()
+  for step in steps.filter(step => step.weight > 0) {
+    if found.any(earlier => earlier.size == step.size) { continue }
+    weight = steps.filter(same => same.size == step.size).sum(same => same.weight)
+    found.push(Step { size: step.size, weight })
+  }
+
+  found
+}
+
+test "a repeated size is just like one that's listed once, ticket for ticket" (seed: u64) {
+  var rng = random.new(seed)
+  for _ in 0..20 {
+    rules = small_calendar(edit rng)
+    if first_empty_step(rules) is not none { continue }
+
+    periods = rules.periods.map(period => Period { ..period, steps: joined(period.steps) })
+    (repeated, once) =
+      (Sampler(rules), Sampler(Rules { ..rules, steps: joined(rules.steps), periods }))
+    total = survivors(rules, rules.length).values().sum()
+    for _ in 0..30 {
+      ticket = nat(rng.below(total))
+      expect repeated.path_for(ticket) == once.path_for(ticket)
+    }
+
+    var twin = copy rng
+    expect repeated.draw(edit rng) == once.draw(edit twin)
+  }
+}
+
 // Returns the beginning of some walk, which may break the rules. Now and then one position is
 // moved, or there are too many.
 fn small_so_far(rules: Rules, edit rng: random.Rng) -> List<Int> {
