@@ -22,7 +22,7 @@ There are none.
 - No rules are refused for their cost. Every reachable position is counted unless it's plainly too high or too low, and running out of memory stops the caller's program.
 - The limits, the peak and any checkpoint at step 0 apply to the start. If it breaks one, the walks die out at step 0.
 - A start that isn't 0 is a lead, so leaving that side is a lead change. So is a step that jumps over 0.
-- A size of weight 0 is never used, and the weights of a size that's listed twice add up. That goes for a period's sizes too.
+- A size of weight 0 is never used. That goes for a period's sizes too.
 - A length of 0 gives the path that's just the start.
 - Checkpoints may come in any order, and several at one step all apply.
 - Limits that cross, and a `:between` whose ends are reversed, aren't bad rules. They're impossible ones, and give `DiedOut`.
@@ -30,7 +30,7 @@ There are none.
 - A step's moves are the usual sizes, changed by each period that covers it, in the order listed. One kind replaces the moves so far, and the other adds one of its sizes to each, multiplying the weights. The other rules see only the position after the whole move.
 - A calendar that breaks README's cautious rule for overflow is refused, even if no walk would really overflow.
 - A period is bad, even if it covers no step of the walk, if it has a first step or a stride below 1, a last step before its first, a negative weight, or no size with any weight. The fault names the period by its index from 0. The usual sizes are checked even if periods replace them at every step.
-- Tickets go to the sizes in the order that they're listed, so the same rules and seed give the same paths. Under a period on top, the moves are in the order that their sums first turn up: its first size with each move so far, then its second, and so on.
+- Tickets go to the sizes in the order that they're first listed with some weight, so the same rules and seed give the same paths. Under a period on top, the moves are in the order that their sums first turn up: its first size with each move so far, then its second, and so on.
 - The positions so far begin at step 0, and the rest takes up where they leave off. The steps keep their numbers, and the lead changes and the peak that they already have count.
 - From no positions, or the start alone, I get the path that `draw` gives from the same seed. From a finished path, I get it back.
 - Positions that can't be finished give `DiedOut`, and leave my generator as it was. The step is 0 for a wrong start, and their own step for a move that the calendar doesn't allow or a rule that they break. If they're fine so far, it's the step where the last walk that goes on from them dies.

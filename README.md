@@ -36,7 +36,7 @@ A path is a list of `length + 1` positions: the start, which is step 0, and then
 
 | Field | What it says |
 |-|-|
-| `steps` | The usual sizes: each one's `size`, and its whole-number `weight`, which is 1 unless you give one. For chances of 0.3 and 0.7, write 3 and 7. |
+| `steps` | The usual sizes: each one's `size`, and its whole-number `weight`, which is 1 unless you give one. For chances of 0.3 and 0.7, write 3 and 7. Repeating a size, here or in a period, is just like listing it once, at the first place where it has some weight, with its weights added up. |
 | `length` | How many steps a path takes |
 | `start` | Its first position, which is 0 unless you give one |
 | `lower`, `upper` | `:fixed(n)`, or `:moving(values)` with a value for each position, as from `List.filled_by(length + 1, step => step / 2)` |
@@ -123,7 +123,7 @@ If there's no way to finish, it fails with `DiedOut { step }`, and leaves your g
 A sampler keeps an exact count for each position that's reachable at each step, and the counts get longer with the walk. So between limits, memory grows with the square of the length, and without them with the cube. `lead_changes: n` multiplies it by up to 2n + 3, and `peak` by up to 2.
 - **Sizes that are far apart cost much more,** such as prices in cents, since few of their sums coincide. With k such sizes, the positions at a step can grow with the length to the power k - 1. Round them if you can.
 - **A strict `end` or checkpoint saves the work that comes before it.** A position costs next to nothing if it's plainly too high or too low for the end, a later checkpoint or a later limit, even with the smallest or the largest move at every step left. One that can't finish for another reason, such as a peak that's out of reach, is still counted. And if there's no path, finding the step to name visits every reachable position.
-- **Time grows with the list of steps.** Give a size a weight, and don't list it many times.
+- **Time grows with the number of different sizes.** Listing one many times costs no more than giving it a weight, so ten years of observed days will do as `steps`.
 - **Periods on top cost as much as the different moves that they make,** even moves that the limits rule out. Forty periods of 0 or 1 make 41 moves, but forty whose sums never coincide make 2^40, which won't fit in memory. The moves are worked out and kept once for each set of periods in effect, and only at steps that some walk reaches.
 - **Each step looks through all of the periods,** once, as it's counted. So use a stride where you can: 50,000 steps that each have their own period take 2 s.
 - **`draw_from` takes about as long as `draw`,** and less as more of the path is given. Drawing a year's rest again after each of its days took 0.05 s, and 365 plain draws took 0.14 s. But if your positions are fine so far and can't be finished, it searches the positions that follow for the step to name. That took 0.13 s in a walk that took 0.6 s to count.

@@ -4,7 +4,7 @@ part proofs/corridor
 
 import ./course { Course, Window }
 import ./listing {
-  are_between, moves_are_listed, moves_at, moves_under, sums_are_within, usable_is_within,
+  are_between, moves_are_listed, moves_at, moves_under, sums_are_between, usable, usable_is_within,
 }
 import ./meaning {
   Walk, allows, can_pass, covers, is_valid, is_valid_period, qualifies, times_covered,
@@ -99,9 +99,9 @@ fn spans_of(rules: Rules) -> List<Span> {
     } by {
       moves = moves_under(rules.steps, rules.periods[..index], time + 1)
       usable_is_within(period.steps, own.least, own.most)
-      sums_are_within(
+      sums_are_between(
         moves,
-        period.steps,
+        usable(period.steps),
         before[time].least,
         before[time].most,
         own.least,

@@ -30,7 +30,7 @@ pub proof fn moves_are_listed(rules: Rules, step: Int, size: Int) {
 }
 
 pub spec fn moves_under(usual: [Step], periods: [Period], step: Int) -> [SpecMove] {
-  claim have_weights(result)
+  claim have_weights(result) and all_differ(result)
 
   period = periods.last() else return usable(usual)
   before = moves_under(usual, periods[..periods.size - 1], step)
@@ -40,27 +40,28 @@ pub spec fn moves_under(usual: [Step], periods: [Period], step: Int) -> [SpecMov
 pub spec fn changed_by(period: Period, moves: [SpecMove]) -> [SpecMove] {
   match period.kind {
     :instead => usable(period.steps)
-    :on_top => sums(moves, period.steps)
+    :on_top => sums(moves, usable(period.steps))
   }
 }
 
-// Each different sum of a move and an extra size, in the order that they first turn up.
-pub spec fn sums(moves: [SpecMove], extras: [Step]) -> [SpecMove] {
-  claim if have_weights(moves) { have_weights(result) }
+// Each different sum of a move and an extra one, in the order that they first turn up.
+pub spec fn sums(moves: [SpecMove], extras: [SpecMove]) -> [SpecMove] {
+  claim all_differ(result)
+  claim if have_weights(moves) and have_weights(extras) { have_weights(result) }
 
   extra = extras.last() else return []
-  found = sums(moves, extras[..extras.size - 1])
-  if extra.weight > 0 { with_sums(found, moves, extra) } else { found }
+  with_sums(sums(moves, extras[..extras.size - 1]), moves, extra)
 }
 
-pub spec fn with_sums(found: [SpecMove], moves: [SpecMove], extra: Step) -> [SpecMove] {
+pub spec fn with_sums(found: [SpecMove], moves: [SpecMove], extra: SpecMove) -> [SpecMove] {
+  claim if all_differ(found) { all_differ(result) }
   claim if have_weights(found) and have_weights(moves) and extra.weight > 0 { have_weights(result) }
 
   move = moves.last() else return found
   with_move(with_sums(found, moves[..moves.size - 1], extra), sum_of(move, extra))
 }
 
-pub spec fn sum_of(move: SpecMove, extra: Step) -> SpecMove {
+pub spec fn sum_of(move: SpecMove, extra: SpecMove) -> SpecMove {
   SpecMove { size: move.size + extra.size, weight: move.weight * extra.weight }
 }
 
@@ -69,14 +70,14 @@ pub spec fn with_move(found: [SpecMove], move: SpecMove) -> [SpecMove] {
   found.with_item_at(at, SpecMove { size: move.size, weight: found[at].weight + move.weight })
 }
 
-// The sizes that have some weight, as they're listed.
+// Each different size, at the first place where it has some weight, with its weights added up.
 pub spec fn usable(steps: [Step]) -> [SpecMove] {
-  claim have_weights(result)
+  claim have_weights(result) and all_differ(result)
 
   last = steps.last() else return []
   before = usable(steps[..steps.size - 1])
   if last.weight > 0 {
-    before + [SpecMove { size: last.size, weight: last.weight }]
+    with_move(before, SpecMove { size: last.size, weight: last.weight })
   } else {
     before
   }
@@ -92,7 +93,7 @@ pub spec fn all_differ(moves: [SpecMove]) -> Bool {
   }
 }
 
-// The weight of a move of this size, which may be listed more than once.
+// The weight of a move of this size, or 0 if there's none.
 pub spec fn listed_weight(moves: [SpecMove], size: Int) -> Int {
   moves.sum(move => if move.size == size { move.weight } else { 0 })
 }

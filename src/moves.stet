@@ -15,40 +15,41 @@ pub spec fn Move.exact(self) -> SpecMove { SpecMove { size: @size, weight: @weig
 
 pub spec fn exact(moves: [Move]) -> [SpecMove] { moves.map(move => move.exact()) }
 
-// Returns a move for each size that has some weight. A size that's listed twice gives two, since
-// joining them would change the paths that seeds give.
-pub fn listed(steps: [Step]) -> List<Move> {
+// Returns a move for each different size that has some weight, with the total of its weights.
+// They're in the order that the sizes first have weight.
+pub fn joined(steps: [Step]) -> List<Move> {
   claim exact(result) == usable(steps)
 
-  var moves = List<Move>()
-  for step in steps {
-    if step.weight > 0 {
-      moves.push(Move { size: step.size, weight: step.big_weight() })
-    }
+  var weights = Map<Distance, Nat>()
+  for done, step in steps {
+    invariant entries(weights) == usable(steps[..done])
+
+    if step.weight <= 0 { continue }
+
+    edit weight = weights.get_or_insert(step.size, Nat.zero())
+    weight = weight.add(step.big_weight())
   }
 
-  moves
+  weights.map((size, weight) => Move { size, weight })
 }
 
-// Returns each different sum of a move and an extra size, with the total weight of the pairs that
+// Returns each different sum of a move and an extra one, with the total weight of the pairs that
 // make it. Joining them here keeps the next period's work to the number of different moves.
-pub fn stacked(moves: [Move], extras: [Step]) -> List<Move> {
+pub fn stacked(moves: [Move], extras: [Move]) -> List<Move> {
   proved require are_between(exact(moves), -(1 << 119), 1 << 119)
-  claim exact(result) == sums(exact(moves), extras)
+  proved require are_between(exact(extras), -(1 << 63), 1 << 63)
+  claim exact(result) == sums(exact(moves), exact(extras))
 
   var weights = Map<Distance, Nat>()
   for done, extra in extras {
-    invariant entries(weights) == sums(exact(moves), extras[..done])
+    invariant entries(weights) == sums(exact(moves), exact(extras)[..done])
 
-    if extra.weight <= 0 { continue }
-
-    factor = extra.big_weight()
     spec found = entries(weights)
     for at, move in moves {
-      invariant entries(weights) == with_sums(found, exact(moves)[..at], extra)
+      invariant entries(weights) == with_sums(found, exact(moves)[..at], extra.exact())
 
       edit weight = weights.get_or_insert(move.size + extra.size, Nat.zero())
-      weight = weight.add(move.weight.mul(factor))
+      weight = weight.add(move.weight.mul(extra.weight))
     }
   }
 

@@ -43,7 +43,9 @@ pub fn explore(course: Course) -> Reach fails DiedOut {
   proof start_decides(course)
   start = course.start() else fail DiedOut { step: 0 }
   var layers: List<List<State>> = [[start]]
-  var schedule = Schedule(), corridor = Corridor.open(), allowance = cost_in_states(course.rules)
+  var schedule = Schedule(course.rules)
+  var corridor = Corridor.open()
+  var allowance = cost_in_states(course.rules)
   for time in 0..course.rules.length {
     // The layers so far have all the states that a walk can reach within the corridor.
     invariant layers.size == time + 1 and are_explored(course, corridor, layers)

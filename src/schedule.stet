@@ -9,24 +9,38 @@ import ./listing {
   usable_is_between,
 }
 import ./meaning { covers, is_valid, overall_weight, weight_between }
-import ./moves { Move, exact, listed, stacked, total_weight }
+import ./moves { Move, exact, joined, stacked, total_weight }
 import ./rules { Period, Rules }
 
 // The moves at the first few steps. It grows only as walks get further, since they may die out long
 // before their length. Steps that have the same periods in effect share one list, which `known`
 // finds by those periods' indexes.
-pub type Schedule { steps: List<SharedMoves>, known: Map<List<Int>, SharedMoves> }
+pub type Schedule { sizes: Sizes, steps: List<SharedMoves>, known: Map<List<Int>, SharedMoves> }
+
+// The usual sizes and each period's. They're joined just once, since a list may be long and be in
+// effect with many different periods.
+data Sizes { usual: List<Move>, periods: List<List<Move>> }
 
 type SharedMoves = Frozen<List<Move>>
 
 // Whether it has the right moves for this many steps.
 pub spec fn Schedule.follows(self, rules: Rules, count: Int) -> Bool {
   @steps.size == count
+    and @sizes.are_from(rules)
     and (every time, moves in @steps { exact(moves) == moves_at(rules, time + 1) })
     and every indexes, moves in @known { exact(moves) == applied(rules, indexes) }
 }
 
-pub fn Schedule.new() -> Schedule { Schedule { steps: [], known: Map() } }
+pub fn Schedule.new(rules: Rules) -> Schedule {
+  claim result.follows(rules, 0)
+
+  sizes = Sizes {
+    usual: joined(rules.steps),
+    periods: rules.periods.map(period => joined(period.steps)),
+  }
+
+  Schedule { sizes, steps: [], known: Map() }
+}
 
 // Returns how many steps it has worked out.
 pub fn Schedule.size(self) -> Int { @steps.size }
@@ -37,7 +51,10 @@ pub fn Schedule.add_step(edit self, rules: Rules) {
   claim @follows(rules, old @steps.size + 1)
 
   indexes = periods_in_effect(rules, @steps.size + 1)
-  if not @known.has(indexes) { @known[indexes] = Frozen.of(apply_periods(rules, indexes)) }
+  if not @known.has(indexes) {
+    @known[indexes] = Frozen.of(apply_periods(rules, @sizes, indexes))
+  }
+
   @steps.push(@known[indexes])
 }
 
@@ -93,19 +110,20 @@ fn periods_in_effect(rules: Rules, step: Int) -> List<Int> {
   indexes
 }
 
-fn apply_periods(rules: Rules, indexes: [Int]) -> List<Move> {
+fn apply_periods(rules: Rules, sizes: Sizes, indexes: [Int]) -> List<Move> {
+  proved require sizes.are_from(rules)
   proved require every index in indexes { 0 <= index < rules.periods.size }
   claim exact(result) == applied(rules, indexes)
 
-  var moves = listed(rules.steps)
+  var moves = sizes.usual
   for at, index in indexes {
     invariant exact(moves) == applied(rules, indexes[..at])
 
     proof applied_is_between(rules, indexes[..at])
-    period = rules.periods[index]
-    moves = match period.kind {
-      :instead => listed(period.steps)
-      :on_top => stacked(moves, period.steps)
+    proof usable_is_between(rules.periods[index].steps)
+    moves = match rules.periods[index].kind {
+      :instead => sizes.periods[index]
+      :on_top => stacked(moves, sizes.periods[index])
     }
   }
 

@@ -3,7 +3,7 @@
 
 import random
 import tasks
-import walks { Period, PeriodKind, Rules, Sampler, Step }
+import walks { Period, Rules, Sampler, Step }
 
 const weighted: List<Step> = [
   Step { size: -3, weight: 360 },
@@ -29,19 +29,20 @@ fn draw_years(rules: Rules) -> List<List<Int>> {
   })
 }
 
+fn year_of(steps: [Step], periods: [Period] = []) -> Rules {
+  Rules { steps, periods, length: 365, start: 40, lower: :fixed(0), end: :exactly(40) }
+}
+
 fn main() {
-  year = Rules { steps: weighted, length: 365, start: 40, lower: :fixed(0), end: :exactly(40) }
-  expected = draw_years(year)
-
   days = weighted.flat_map(step => List.filled(step.weight, Step { size: step.size }))
-  if draw_years(Rules { ..year, steps: days }) != expected {
-    panic("the usual sizes' paths differ")
-  }
+  listings = [
+    year_of(days),
+    year_of([Step { size: 0 }], [Period { kind: :instead, steps: days, first: 1 }]),
+    year_of([Step { size: 0 }], [Period { kind: :on_top, steps: days, first: 1 }]),
+  ]
 
-  for kind in PeriodKind.all {
-    periods: List<Period> = [Period { kind, steps: days, first: 1 }]
-    if draw_years(Rules { ..year, steps: [Step { size: 0 }], periods }) != expected {
-      panic("a period's paths differ")
-    }
+  expected = draw_years(year_of(weighted))
+  for rules in listings {
+    if draw_years(rules) != expected { panic("repeating the sizes changes the paths") }
   }
 }

@@ -10,7 +10,7 @@ proof fn usable_has_weights(steps: [Step], size: Int) {
   if steps.size > 0 { usable_has_weights(steps[..steps.size - 1], size) }
 }
 
-proof fn with_sums_adds(found: [SpecMove], moves: [SpecMove], extra: Step, size: Int) {
+proof fn with_sums_adds(found: [SpecMove], moves: [SpecMove], extra: SpecMove, size: Int) {
   decreases moves.size
   claim listed_weight(with_sums(found, moves, extra), size)
     == listed_weight(found, size) + extra.weight * listed_weight(moves, size - extra.size)
@@ -21,8 +21,7 @@ proof fn with_sums_adds(found: [SpecMove], moves: [SpecMove], extra: Step, size:
   }
 }
 
-proof fn sums_have_weights(moves: [SpecMove], extras: [Step], size: Int) {
-  require every extra in extras { extra.weight >= 0 }
+proof fn sums_have_weights(moves: [SpecMove], extras: [SpecMove], size: Int) {
   decreases extras.size
   claim listed_weight(sums(moves, extras), size)
     == extras.sum(extra => extra.weight * listed_weight(moves, size - extra.size))
@@ -32,6 +31,16 @@ proof fn sums_have_weights(moves: [SpecMove], extras: [Step], size: Int) {
     sums_have_weights(moves, before, size)
     with_sums_adds(sums(moves, before), moves, extra, size)
   }
+}
+
+// Joining the extra sizes first changes no sum's weight.
+proof fn joining_keeps_sums(moves: [SpecMove], extras: [Step], size: Int) {
+  require every extra in extras { extra.weight >= 0 }
+  decreases extras.size
+  claim usable(extras).sum(extra => extra.weight * listed_weight(moves, size - extra.size))
+    == extras.sum(extra => extra.weight * listed_weight(moves, size - extra.size))
+
+  if extras.size > 0 { joining_keeps_sums(moves, extras[..extras.size - 1], size) }
 }
 
 proof fn periods_give_weights(usual: [Step], periods: [Period], step: Int, size: Int) {
@@ -46,7 +55,8 @@ proof fn periods_give_weights(usual: [Step], periods: [Period], step: Int, size:
     before = moves_under(usual, earlier, step)
     periods_give_weights(usual, earlier, step, size)
     usable_has_weights(period.steps, size)
-    sums_have_weights(before, period.steps, size)
+    sums_have_weights(before, usable(period.steps), size)
+    joining_keeps_sums(before, period.steps, size)
     prove every extra in period.steps {
       listed_weight(before, size - extra.size)
         == weight_under(usual, earlier, step, size - extra.size)
@@ -78,35 +88,10 @@ pub proof fn usable_is_within(steps: [Step], low: Int, high: Int) {
   if steps.size > 0 { usable_is_within(steps[..steps.size - 1], low, high) }
 }
 
-pub proof fn sums_are_within(
-  moves: [SpecMove],
-  extras: [Step],
-  low: Int,
-  high: Int,
-  least: Int,
-  most: Int,
-) {
-  require are_between(moves, low, high)
-  require every extra in extras {
-    if extra.weight > 0 { least <= extra.size <= most }
-  }
-
-  decreases extras.size
-  claim are_between(sums(moves, extras), low + least, high + most)
-
-  if extras.last() is some(extra) {
-    before = extras[..extras.size - 1]
-    sums_are_within(moves, before, low, high, least, most)
-    if extra.weight > 0 {
-      with_sums_is_between(sums(moves, before), moves, extra, low + least, high + most)
-    }
-  }
-}
-
 proof fn with_sums_is_between(
   found: [SpecMove],
   moves: [SpecMove],
-  extra: Step,
+  extra: SpecMove,
   low: Int,
   high: Int,
 ) {
@@ -119,17 +104,21 @@ proof fn with_sums_is_between(
   }
 }
 
-pub proof fn sums_are_between(moves: [SpecMove], extras: [Step], low: Int, high: Int) {
-  require are_between(moves, low, high)
+pub proof fn sums_are_between(
+  moves: [SpecMove],
+  extras: [SpecMove],
+  low: Int,
+  high: Int,
+  least: Int,
+  most: Int,
+) {
+  require are_between(moves, low, high), are_between(extras, least, most)
   decreases extras.size
-  claim are_between(sums(moves, extras), low - longest(extras, -1), high + longest(extras, 1))
+  claim are_between(sums(moves, extras), low + least, high + most)
 
   if extras.last() is some(extra) {
     before = extras[..extras.size - 1]
-    sums_are_between(moves, before, low, high)
-    if extra.weight > 0 {
-      (lowest, highest) = (low - longest(extras, -1), high + longest(extras, 1))
-      with_sums_is_between(sums(moves, before), moves, extra, lowest, highest)
-    }
+    sums_are_between(moves, before, low, high, least, most)
+    with_sums_is_between(sums(moves, before), moves, extra, low + least, high + most)
   }
 }

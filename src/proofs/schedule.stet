@@ -2,6 +2,12 @@
 
 part of schedule
 
+spec fn Sizes.are_from(self, rules: Rules) -> Bool {
+  exact(@usual) == usable(rules.steps)
+    and @periods.size == rules.periods.size
+    and every index, moves in @periods { exact(moves) == usable(rules.periods[index].steps) }
+}
+
 // The moves that are left once each of these periods has applied to the usual sizes.
 spec fn applied(rules: Rules, indexes: [Int]) -> [SpecMove] {
   index = indexes.last() else return usable(rules.steps)
@@ -20,7 +26,15 @@ proof fn applied_is_between(rules: Rules, indexes: [Int]) {
   if indexes.last() is some(index) and rules.periods.get(index) is some(period) {
     earlier = indexes[..indexes.size - 1]
     applied_is_between(rules, earlier)
-    sums_are_between(applied(rules, earlier), period.steps, (1 << 63) - most, most - (1 << 63))
+    usable_is_between(period.steps)
+    sums_are_between(
+      applied(rules, earlier),
+      usable(period.steps),
+      (1 << 63) - most,
+      most - (1 << 63),
+      -(1 << 63),
+      1 << 63,
+    )
   }
 }
 
