@@ -153,3 +153,15 @@ test "the README's shop goes on as it says" {
     == [2, 9, 7, 6, 5, 4, 3, 3, 8, 7, 5, 4, 3, 2, 2]
   expect sampler.draw_from([2, 9, 7, 8], edit rng) fails DiedOut { step: 3 }
 }
+
+fn spending(days: Int) -> List<Int> { List.filled_by(days + 1, day => 3 * day) }
+
+test "the message says where a budget was spent" {
+  sampler = Sampler(Rules { steps: plain([0, 1, 2, 3]), length: 365, end: :at_most(100) })
+  var rng = random.new(1), message = ""
+  _ = sampler.draw_from(spending(40), edit rng) catch DiedOut(died) { message = "{died}" }
+  expect message
+    == "no path meets the rules: all possibilities die out at step 365, "
+      + "and the positions so far were hopeless at step 34"
+  expect sampler.draw_from(spending(33), edit rng).starts_with(spending(33))
+}
