@@ -12,8 +12,8 @@ import ./src/chance
 import ./src/counts { Counts }
 import ./src/course { Course }
 import ./src/meaning {
-  can_finish, can_last, dies_out_at, dies_out_from, finishes, has_fault, weight_after, is_valid,
-  overall_weight, qualifies, qualifying_weight,
+  can_finish, can_last, dies_out_at, dies_out_from, finishes, has_fault, is_hopeless_at,
+  weight_after, is_valid, overall_weight, qualifies, qualifying_weight,
 }
 import ./src/picks { Pick, is_picked }
 import ./src/proofs/bounds { weight_is_bounded }
@@ -48,7 +48,7 @@ pub fn Sampler.new(rules: Rules) -> Sampler fails BadRules | DiedOut {
   claim (fails BadRules) == not is_valid(rules)
   claim succeeds == (is_valid(rules) and can_last(rules, rules.length))
   claim if fails BadRules(fault) { has_fault(rules, fault) }
-  claim if fails DiedOut(died) { dies_out_at(rules, died.step) }
+  claim if fails DiedOut(died) { dies_out_at(rules, died.step) and died.hopeless_at is none }
   claim if succeeds { result.rules() == rules }
 
   // Any rules get an answer. The recursion is big's, which multiplies and divides by halves.
@@ -86,6 +86,10 @@ pub fn Sampler.draw_from(self, so_far: [Int], edit rng: Rng) -> List<Int> fails 
   claim if succeeds { finishes(@rules(), so_far, result) }
   claim if fails DiedOut(died) {
     dies_out_from(@rules(), so_far, died.step) and identical(rng, old rng)
+  }
+
+  claim if fails DiedOut(died) {
+    died.hopeless_at is some(step) and is_hopeless_at(@rules(), so_far, step)
   }
 
   // The path holds the ticket that the generator's words pick, from among those of the ways to

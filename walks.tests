@@ -50,13 +50,13 @@ test "positions may be far apart, and at the ends of an Int" {
 
 test "bad rules and impossible rules fail differently" {
   expect Sampler(coin(-1)) fails BadRules.bad_length(-1)
-  expect Sampler(Rules { ..coin(4), end: :exactly(1) }) fails DiedOut { step: 4 }
+  expect Sampler(Rules { ..coin(4), end: :exactly(1) }) fails DiedOut { step: 4, hopeless_at: none }
 }
 
 test "a stock that soon runs out is told so, however long it was asked to last" {
   steps: List<Step> = [Step { size: -1 }, Step { size: -2 }]
   length = each(1_000_000_000_000, Size.max_items() - 1)
-  expect Sampler(Rules { steps, length, start: 5, lower: :fixed(0) }) fails DiedOut { step: 6 }
+  expect Sampler(Rules { steps, length, start: 5, lower: :fixed(0) }) fails DiedOut { step: 6, .. }
 }
 
 test "with weights of 1, the tickets list the paths in the order of the steps" {
@@ -151,8 +151,8 @@ test "a start off 0 is a lead, and a step may jump over the tie" {
 
 test "a walk dies at the lead change too many, or at the end with too few" {
   falling = Rules { steps: [Step { size: -1 }], length: 9, start: 2 }
-  expect Sampler(Rules { ..falling, lead_changes: 0 }) fails DiedOut { step: 3 }
-  expect Sampler(Rules { ..falling, lead_changes: 2 }) fails DiedOut { step: 9 }
+  expect Sampler(Rules { ..falling, lead_changes: 0 }) fails DiedOut { step: 3, .. }
+  expect Sampler(Rules { ..falling, lead_changes: 2 }) fails DiedOut { step: 9, .. }
 }
 
 // This is theorem 1 in section III.5 of Feller's An Introduction to Probability Theory.
@@ -172,7 +172,7 @@ test "the start may be the peak" {
 
 test "a walk dies as it passes the peak, or at the end if it never got there" {
   climbing = Rules { steps: [Step { size: 2 }], length: 5 }
-  expect Sampler(Rules { ..climbing, peak: -1 }) fails DiedOut { step: 0 }
-  expect Sampler(Rules { ..climbing, peak: 3 }) fails DiedOut { step: 2 }
-  expect Sampler(Rules { ..climbing, peak: 11 }) fails DiedOut { step: 5 }
+  expect Sampler(Rules { ..climbing, peak: -1 }) fails DiedOut { step: 0, .. }
+  expect Sampler(Rules { ..climbing, peak: 3 }) fails DiedOut { step: 2, .. }
+  expect Sampler(Rules { ..climbing, peak: 11 }) fails DiedOut { step: 5, .. }
 }

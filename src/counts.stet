@@ -32,7 +32,10 @@ pub type Counts {
 
 pub fn Counts.new(take course: Course) -> Counts fails DiedOut {
   claim succeeds == can_last((old course).rules, (old course).rules.length)
-  claim if fails DiedOut(died) { dies_out_at((old course).rules, died.step) }
+  claim if fails DiedOut(died) {
+    dies_out_at((old course).rules, died.step) and died.hopeless_at is none
+  }
+
   claim if succeeds { result.course.rules == (old course).rules }
 
   Reach { states: reachable, schedule } = explore(course)

@@ -165,6 +165,13 @@ pub spec fn dies_out_from(rules: Rules, so_far: [Int], step: Int) -> Bool {
     and every earlier in 0..step { can_last_from(rules, so_far, earlier) }
 }
 
+// Whether `step` is the least n for which no qualifying path begins with positions 0 to n.
+pub spec fn is_hopeless_at(rules: Rules, so_far: [Int], step: Int) -> Bool {
+  0 <= step < so_far.size
+    and not can_finish(rules, so_far[..step + 1])
+    and every size in 0..=step { can_finish(rules, so_far[..size]) }
+}
+
 // Whether an unconstrained walk could begin with these positions.
 pub spec fn is_walk(rules: Rules, path: [Int]) -> Bool {
   1 <= path.size <= rules.length + 1

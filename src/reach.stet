@@ -16,7 +16,13 @@ import ./schedule { Schedule }
 // No path meets the rules. Every walk has broken one by the time that it has taken `step` steps,
 // and some walk had broken none before that. It's 0 if the start itself breaks a rule. If the
 // positions so far were given, this is said of just the walks that keep to them.
-pub data DiedOut { step: Int }
+pub data DiedOut {
+  step: Int,
+
+  // The first step at which the positions so far were hopeless: some qualifying path begins with
+  // those before it, and none does once it's included. It's none if the rules have no path at all.
+  hopeless_at: Int? = none,
+}
 
 DiedOut is Shown {
   fn text(self) -> Text {
@@ -33,7 +39,10 @@ type Zone = anywhere | inside(Window) | outside(Window)
 
 pub fn explore(course: Course) -> Reach fails DiedOut {
   claim succeeds == can_last(course.rules, course.rules.length)
-  claim if fails DiedOut(died) { dies_out_at(course.rules, died.step) }
+  claim if fails DiedOut(died) {
+    dies_out_at(course.rules, died.step) and died.hopeless_at is none
+  }
+
   claim if succeeds {
     result.states.size == course.rules.length + 1
       and are_reachable(course, result.states)

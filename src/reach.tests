@@ -29,24 +29,24 @@ test "all the checkpoints at one step apply, and so does the end" {
 }
 
 test "a start that breaks a rule dies at step 0" {
-  expect positions(Rules { ..coin(3), lower: :fixed(1) }) fails DiedOut { step: 0 }
-  expect positions(Rules { ..coin(0), end: :exactly(1) }) fails DiedOut { step: 0 }
+  expect positions(Rules { ..coin(3), lower: :fixed(1) }) fails DiedOut { step: 0, .. }
+  expect positions(Rules { ..coin(0), end: :exactly(1) }) fails DiedOut { step: 0, .. }
 }
 
 test "walks die where a limit overtakes them, and not where they were doomed" {
   rules = Rules { ..coin(4), lower: :moving([0, 0, 0, 4, 0]) }
-  expect positions(rules) fails DiedOut { step: 3 }
+  expect positions(rules) fails DiedOut { step: 3, .. }
   expect "{DiedOut { step: 3 }}" == "no path meets the rules: all possibilities die out at step 3"
 }
 
 test "walks that can't reach the end still die only where they break a rule" {
   steps: List<Step> = [Step { size: 1 }, Step { size: 2 }]
   rules = Rules { steps, length: 10, upper: :fixed(5), end: :exactly(30) }
-  expect positions(rules) fails DiedOut { step: 6 }
+  expect positions(rules) fails DiedOut { step: 6, .. }
 
   // The one walk that could end this low changes the lead at step 2. Others last to the end.
   falling = Rules { ..coin(5), start: 1, end: :exactly(-4), lead_changes: 0 }
-  expect positions(falling) fails DiedOut { step: 5 }
+  expect positions(falling) fails DiedOut { step: 5, .. }
 }
 
 test "a corridor may reach the ends of an Int" {
@@ -58,17 +58,20 @@ test "a corridor may reach the ends of an Int" {
     steps: [Step { size: most }],
     length: 1,
     end: :exactly(least),
-  }) fails DiedOut { step: 1 }
+  }) fails DiedOut { step: 1, .. }
 }
 
 test "an end of the wrong parity, or an empty range, can't be met" {
-  expect positions(Rules { ..coin(5), end: :exactly(0) }) fails DiedOut { step: 5 }
-  expect positions(Rules { ..coin(5), end: :between(1, -1) }) fails DiedOut { step: 5 }
+  expect positions(Rules { ..coin(5), end: :exactly(0) }) fails DiedOut { step: 5, .. }
+  expect positions(Rules { ..coin(5), end: :between(1, -1) }) fails DiedOut { step: 5, .. }
 }
 
 test "a step of weight 0 keeps no walk alive" {
   steps: List<Step> = [Step { size: -1 }, Step { size: 1, weight: 0 }]
-  expect positions(Rules { steps, length: 9, start: 2, lower: :fixed(0) }) fails DiedOut { step: 3 }
+  expect positions(Rules { steps, length: 9, start: 2, lower: :fixed(0) }) fails DiedOut {
+    step: 3,
+    ..,
+  }
 }
 
 // A sampler keeps a count for each state, so this is what the README's costs rest on.

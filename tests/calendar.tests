@@ -144,7 +144,7 @@ test "a shop that's sent too little is told so at once" {
     lower: :fixed(0),
   }
 
-  expect Sampler(rules) fails DiedOut { step: 14 }
+  expect Sampler(rules) fails DiedOut { step: 14, .. }
 }
 
 test "weights stay exact, however large they get" {
@@ -172,6 +172,7 @@ test "sums that no walk can use are never worked out" {
   expect chance_of(Rules { ..falling, periods: costly_periods(4) }) == "1/1"
   expect Sampler(Rules { ..falling, periods: costly_periods(3), lower: :fixed(-1) }) fails DiedOut {
     step: 2,
+    ..,
   }
 }
 
@@ -214,7 +215,7 @@ test "a move may be too large for an Int, if the positions aren't" {
 test "one huge delivery doesn't make a long walk overflow" {
   delivery = Period { ..on_top(plain([1 << 62])), first: 9, last: 9 }
   rules = Rules { steps: plain([-1]), periods: [delivery], length: 1 << 40, lower: :fixed(-5) }
-  expect Sampler(rules) fails DiedOut { step: 6 }
+  expect Sampler(rules) fails DiedOut { step: 6, .. }
 }
 
 // The chance was worked out separately, in Python.

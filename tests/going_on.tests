@@ -151,7 +151,7 @@ test "the README's shop goes on as it says" {
   var rng = random.new(1)
   expect sampler.draw_from([2, 9, 7, 6, 5], edit rng)
     == [2, 9, 7, 6, 5, 4, 3, 3, 8, 7, 5, 4, 3, 2, 2]
-  expect sampler.draw_from([2, 9, 7, 8], edit rng) fails DiedOut { step: 3 }
+  expect sampler.draw_from([2, 9, 7, 8], edit rng) fails DiedOut { step: 3, hopeless_at: 3 }
 }
 
 fn spending(days: Int) -> List<Int> { List.filled_by(days + 1, day => 3 * day) }

@@ -192,7 +192,7 @@ test "the count, the chance and the step of dying out are the model's" (seed: u6
   for _ in 0..20 {
     rules = small_calendar(edit rng)
     if first_empty_step(rules) is some(step) {
-      expect Sampler(rules) fails DiedOut { step }
+      expect Sampler(rules) fails DiedOut { step, hopeless_at: none }
       continue
     }
 
@@ -279,6 +279,15 @@ fn first_empty_step_from(rules: Rules, so_far: [Int]) -> Int? {
   if so_far.size > rules.length + 1 { rules.length + 1 } else { none }
 }
 
+fn first_hopeless_step(rules: Rules, so_far: [Int]) -> Int? {
+  paths = survivors(rules, rules.length)
+  for step in 0..so_far.size {
+    if not paths.any((path, _) => path.starts_with(so_far[..step + 1])) { return step }
+  }
+
+  none
+}
+
 // The same rules, on a calendar that forces the moves so far. Its paths are the ways to finish, and
 // have their weights, so the tests above show that a plain draw from it is exact.
 fn forced(rules: Rules, so_far: [Int]) -> Rules {
@@ -301,7 +310,8 @@ test "one sampler goes on from any positions, or dies out at the model's step" (
     for _ in 0..8 {
       so_far = small_so_far(rules, edit rng)
       if first_empty_step_from(rules, so_far) is some(step) {
-        expect sampler.draw_from(so_far, edit rng) fails DiedOut { step }
+        hopeless_at = first_hopeless_step(rules, so_far)
+        expect sampler.draw_from(so_far, edit rng) fails DiedOut { step, hopeless_at }
         continue
       }
 
@@ -357,7 +367,7 @@ test "steps that no walk reaches cost nothing, whatever they ask" (seed: u64, le
       target: small_target(edit rng),
     })
 
-    expect Sampler(rules) fails DiedOut { step }
+    expect Sampler(rules) fails DiedOut { step, hopeless_at: none }
   }
 }
 
