@@ -12,6 +12,7 @@ There are none.
 6. Any rules, with any calendar, get an answer, as long as their counts fit in memory: paths, `DiedOut`, or a `BadRules` that names a fault which they really have. They never get a panic, and nor does any list of positions so far. A step's different moves are among the counts that have to fit.
 7. If I give the positions so far, the path that I get begins with exactly those positions.
 8. Each way of finishing them is drawn with a chance that's exactly proportional to the product of its moves' weights. No way is left out.
+9. If my positions can't be finished, I'm also told the step at which they were hopeless. A qualifying path begins with my positions before that step, and none does once it's included.
 
 ## Other rules
 - The peak is the path's highest position: the path lands on it at least once, which may be at the start, and never passes it.

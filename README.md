@@ -98,7 +98,7 @@ _ = sampler.draw_from([2, 9, 7, 8], edit rng) catch DiedOut(died) {
 
 The steps keep their numbers, so Sunday is still step 7. Lead changes that you've already had count, and so does a peak that you've already touched. An empty list, or the start alone, gives the path that `draw` would, and a finished path comes back as it is. Nothing is counted again, so one sampler serves any number of these calls, in any order.
 
-If there's no way to finish, it fails with `DiedOut { step }`, and leaves your generator as it was. The step is the first that no walk survives while it keeps to your positions. It's the first of these that applies:
+If there's no way to finish, it fails with `DiedOut { step, hopeless_at }`, and leaves your generator as it was. The `step` is the first that no walk survives while it keeps to your positions. It's the first of these that applies:
 
 | If your positions | The step is |
 |-|-|
@@ -107,12 +107,14 @@ If there's no way to finish, it fails with `DiedOut { step }`, and leaves your g
 | Are more than a path has | `length + 1` |
 | Are fine so far, but can't be finished | The one at which the last walk that goes on from them dies |
 
+That may be long after your mistake, so `hopeless_at` says where your positions went wrong: the least n for which no qualifying path begins with your positions 0 to n. It's 0 for a wrong start, and `length + 1` if you only gave too many. Say that you spend 0 to 3 a day, and at most 100 in a year. From `[0, 3, 6, …, 120]`, the walks die out at step 365, but `hopeless_at` is 34, where you reached 102. The failure's message gives both.
+
 ## Calls
 | Call | What it does |
 |-|-|
-| `Sampler(rules)` | Counts the completions from every reachable position, except those that plainly have none. If no path exists, it fails with `DiedOut { step }`, the first step that no walk survives. If the rules make no sense, as with a negative weight, it fails with `BadRules`. |
+| `Sampler(rules)` | Counts the completions from every reachable position, except those that plainly have none. If no path exists, it fails with `DiedOut`, whose `step` is the first that no walk survives, and whose `hopeless_at` is none. If the rules make no sense, as with a negative weight, it fails with `BadRules`. |
 | `draw(edit rng)` | Returns a path, with a chance that's proportional to the product of its moves' weights, each at its own step. That product is its *weight*. |
-| `draw_from(so_far, edit rng)` | Returns a path that begins with the positions so far. Each way to finish has a chance that's proportional to the product of its moves' weights. If there's no way, it fails with `DiedOut { step }`. |
+| `draw_from(so_far, edit rng)` | Returns a path that begins with the positions so far. Each way to finish has a chance that's proportional to the product of its moves' weights. If there's no way, it fails with `DiedOut { step, hopeless_at }`. |
 | `chance()` | Returns the chance that an unconstrained walk would have qualified. It has a `numerator` and a `denominator`, each a `big.Nat`, and `to_float()`. |
 | `total_weight()` | Returns the sum of the qualifying paths' weights. If each step's moves all differ and have a weight of 1, that's how many there are. |
 | `path_for(ticket)` | Returns the path that holds a ticket, which is a number below `total_weight()`. A path holds as many tickets as its weight. Use it to list paths, or to bring your own randomness. |
@@ -151,6 +153,7 @@ These hold for all rules and calendars, as long as memory and the stack don't ru
 - **Totals.** `total_weight()` is the sum of the qualifying paths' weights. `chance()` is that over the weight of all walks on the same calendar, and is above 0 and at most 1.
 - **Bad rules.** `Sampler(rules)` fails with `BadRules` just when the rules have one of the faults that NOTES.md lists, and it names one that they really have. Breaking the cautious rule for overflow is such a fault, even if no walk would really overflow.
 - **Dying out.** Any other rules give a sampler if some path qualifies, and otherwise `DiedOut`, with the first step that no walk survives. If your positions can't be finished, `draw_from` fails in the same way, for the walks that keep to them, and leaves your generator as it was.
+- **Going wrong.** That failure always has a `hopeless_at`. Some path that qualifies begins with your positions before that step, and none does once it's included. `Sampler(rules)` never gives one.
 - **No overflow.** No walk can leave an Int under rules that are accepted, and no index, sum or conversion in the package goes out of range.
 - **No panics.** `Sampler(rules)`, `draw`, `draw_from`, `total_weight()` and `path_for` never panic, whatever you give them. `chance()` panics only if `big`'s `gcd` is wrong. All of these but `draw` and `draw_from` are also proved to finish.
 

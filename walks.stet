@@ -78,7 +78,8 @@ pub fn Sampler.draw(self, edit rng: Rng) -> List<Int> {
 
 // Draws a whole path that begins with the positions so far, whose first is the start. Each way to
 // finish has a chance that's proportional to the product of its moves' weights. If there's no way,
-// it fails with the first step at which every walk that keeps to those positions has died out.
+// it fails with the first step at which every walk that keeps to those positions has died out,
+// and the first at which the positions themselves were hopeless.
 pub fn Sampler.draw_from(self, so_far: [Int], edit rng: Rng) -> List<Int> fails DiedOut {
   spec begun = if so_far.size == 0 { [@rules().start] } else { so_far }
 

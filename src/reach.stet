@@ -26,7 +26,9 @@ pub data DiedOut {
 
 DiedOut is Shown {
   fn text(self) -> Text {
-    "no path meets the rules: all possibilities die out at step {@step}"
+    death = "no path meets the rules: all possibilities die out at step {@step}"
+    hopeless_at = @hopeless_at else return death
+    "{death}, and the positions so far were hopeless at step {hopeless_at}"
   }
 }
 
@@ -158,15 +160,33 @@ pub fn follow(course: Course, schedule: Schedule, path: [Int]) -> State fails Di
     proof positions_decide(course.rules, path, step)
     proof is_first_death(course.rules, path, step)
     proof death_is_final(course.rules, path, step)
-    proof moves_are_listed(course.rules, step, path[step] - path[step - 1])
-    if step > course.rules.length { fail DiedOut { step } }
-    size = i128(path[step]) - path[step - 1]
-    move = schedule.at(step).first_where(each => each.size == size) else fail DiedOut { step }
-    proof advance_follows_path(course, path[..step], state, move.exact())
-    state = course.advance(step - 1, state, move) else fail DiedOut { step }
+    state = follow_step(course, schedule, path, step, state) else fail DiedOut { step }
   }
 
   state
+}
+
+// Returns the state after one of a path's steps, given the state before it. It's none if no walk
+// could have that position next, or if it breaks a rule.
+pub fn follow_step(
+  course: Course,
+  schedule: Schedule,
+  path: [Int],
+  step: Int,
+  state: State,
+) -> State? {
+  proved require schedule.follows(course.rules, course.rules.length) and 1 <= step < path.size
+  proved require survives(course.rules, path[..step])
+    and course.state_after(path[..step]) == some(state)
+  claim (result is not none) == survives(course.rules, path[..step + 1])
+  claim if result is not none { result == course.state_after(path[..step + 1]) }
+
+  proof moves_are_listed(course.rules, step, path[step] - path[step - 1])
+  if step > course.rules.length { return none }
+  size = i128(path[step]) - path[step - 1]
+  move = try schedule.at(step).first_where(each => each.size == size)
+  proof advance_follows_path(course, path[..step], state, move.exact())
+  course.advance(step - 1, state, move)
 }
 
 // Returns the first step that no walk survives, if it goes on from a path that can't be finished

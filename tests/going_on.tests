@@ -84,16 +84,18 @@ test "a finished path is given back" (seed: u64) {
 }
 
 // This also checks that failing leaves the generator as it was.
-fn step_of_death(rules: Rules, so_far: [Int]) -> Int? {
+fn failure_of(rules: Rules, so_far: [Int]) -> DiedOut? {
   sampler = Sampler(rules)
   var rng = random.new(1), unused = random.new(1)
   _ = sampler.draw_from(so_far, edit rng) catch DiedOut(died) {
     expect rng.next() == unused.next()
-    return died.step
+    return died
   }
 
   none
 }
+
+fn step_of_death(rules: Rules, so_far: [Int]) -> Int? { failure_of(rules, so_far)?.step }
 
 test "positions that break a rule die out where they break it" {
   checkpoints: List<Checkpoint> = [Checkpoint { step: 3, target: :at_least(0) }]
@@ -152,6 +154,15 @@ test "the README's shop goes on as it says" {
   expect sampler.draw_from([2, 9, 7, 6, 5], edit rng)
     == [2, 9, 7, 6, 5, 4, 3, 3, 8, 7, 5, 4, 3, 2, 2]
   expect sampler.draw_from([2, 9, 7, 8], edit rng) fails DiedOut { step: 3, hopeless_at: 3 }
+}
+
+test "positions may be hopeless before their walks die out" {
+  coin = returning_coin(4)
+  expect failure_of(coin, [1]) == DiedOut { step: 0, hopeless_at: 0 }
+  expect failure_of(coin, [0, 1, 5]) == DiedOut { step: 2, hopeless_at: 2 }
+  expect failure_of(coin, [0, 1, 2, 3]) == DiedOut { step: 4, hopeless_at: 3 }
+  expect failure_of(coin, [0, 1, 2, 3, 7]) == DiedOut { step: 4, hopeless_at: 3 }
+  expect failure_of(coin, [0, 1, 0, 1, 0, 1]) == DiedOut { step: 5, hopeless_at: 5 }
 }
 
 fn spending(days: Int) -> List<Int> { List.filled_by(days + 1, day => 3 * day) }

@@ -58,6 +58,16 @@ proof fn hopeful_path_survives(rules: Rules, path: [Int]) {
   }
 }
 
+// If some path qualifies, an empty list can be finished, and so can the start alone.
+proof fn start_is_hopeful(rules: Rules, path: [Int]) {
+  require qualifying_weight(rules) > 0
+  claim can_finish(rules, path[..0])
+  claim if path.size > 0 { can_finish(rules, path[..1]) == (path[0] == rules.start) }
+
+  some_ticket_has_a_finish(rules, [rules.start])
+  prove if path.size > 0 { path[..1] == [path[0]] }
+}
+
 // Whether the counts have the state that a path leads to.
 spec fn Counts.lists(self, path: [Int], state: State) -> Bool {
   survives(@course.rules, path)
