@@ -43,6 +43,17 @@ test "a chance that's too small for a float is still exact" {
   expect tiny.to_float() == 0.0
 }
 
+test "a chance that's too small for a float has a logarithm" {
+  steps = [(-3, 10), (-2, 20), (-1, 30), (0, 25), (10, 15)].map(((size, weight)) => Step { size, weight })
+  chance = Sampler(Rules { steps, length: 3650, start: 2, lower: :fixed(0), upper: :fixed(5) }).chance()
+  expect chance.to_float() == 0.0 and chance.log10().to_fixed(7) == "-2190.5368386"
+  expect Sampler(Rules { ..coin(4000), end: :exactly(4000) }).chance().log10().to_fixed(7) == "-1204.1199827"
+}
+
+test "a certainty's logarithm is 0, with no sign" {
+  expect Sampler(coin(10)).chance().log10().bits() == 0
+}
+
 test "positions may be far apart, and at the ends of an Int" {
   steps: List<Step> = [Step { size: Int.min_value() }, Step { size: Int.max_value() }]
   expect chance_of(Rules { steps, length: 1, upper: :fixed(0) }) == "1/2"
@@ -119,6 +130,7 @@ test "the README's example gives what it says" {
   var rng = random.new(1)
   expect sampler.draw(edit rng) == [3, 2, 1, 3, 2, 1, 0, 2, 4, 3, 5, 4, 3]
   expect "{sampler.chance()}" == "84807/4194304"
+  expect sampler.chance().log10().to_fixed(7) == "-1.6942282"
 }
 
 // These were worked out separately, in Python.
