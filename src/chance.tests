@@ -39,3 +39,20 @@ test "a chance is 0 as a float only if that's the nearest" {
   expect of(nat(1), nat(1).shl(1076)).to_float() == 0.0
   expect of(nat(7), nat(7)).to_float() == 1.0
 }
+
+// The numerator and the denominator may each be far too large for a float.
+test "a chance of any size has its logarithm, to within a millionth" (a: u32, b: u32, seed: u64) {
+  var rng = random.new(seed)
+  (part, whole) = (u64(min(a, b)) + 1, u64(max(a, b)) + 1)
+  (ups, downs) = (rng.below(3000), rng.below(1 << rng.below(15)))
+  chance = of(nat(part).mul(nat(3).pow(ups)), nat(whole).mul(nat(10).pow(ups + downs)))
+  expected = F64(part).log10() - F64(whole).log10() + F64(ups) * 0.3.log10() - F64(downs)
+  expect (chance.log10() - expected).abs() <= 1e-6 and chance.log10() <= 0.0
+}
+
+// Rounding could take these above 0, most of all where the denominator is one bit longer.
+test "the logarithm of a near certainty is never above 0" (bits: u8) {
+  whole = nat(1).shl(Int(bits) + 40).add(nat(each(0, 1, 2)))
+  part = whole.checked_sub(nat(each(1, 2, 3))) else panic("the whole is larger")
+  expect -1e-6 <= of(part, whole).log10() <= 0.0
+}
