@@ -25,6 +25,7 @@ There are none.
 - A start that isn't 0 is a lead, so leaving that side is a lead change. So is a step that jumps over 0.
 - A size of weight 0 is never used. That goes for a period's sizes too.
 - A length of 0 gives the path that's just the start.
+- A chance that's very near 1 may have a logarithm of 0, as a certainty does. Only the fraction tells them apart.
 - Checkpoints may come in any order, and several at one step all apply.
 - Limits that cross, and a `:between` whose ends are reversed, aren't bad rules. They're impossible ones, and give `DiedOut`.
 - These are `BadRules`: a length that's negative or too long for a list, a negative weight, no step with any weight, a moving limit of the wrong size, a checkpoint outside the walk, a negative number of lead changes, and a usual size that would leave the range of an Int if it were taken every time.

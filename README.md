@@ -115,7 +115,7 @@ That may be long after your mistake, so `hopeless_at` says where your positions 
 | `Sampler(rules)` | Counts the completions from every reachable position, except those that plainly have none. If no path exists, it fails with `DiedOut`, whose `step` is the first that no walk survives, and whose `hopeless_at` is none. If the rules make no sense, as with a negative weight, it fails with `BadRules`. |
 | `draw(edit rng)` | Returns a path, with a chance that's proportional to the product of its moves' weights, each at its own step. That product is its *weight*. |
 | `draw_from(so_far, edit rng)` | Returns a path that begins with the positions so far. Each way to finish has a chance that's proportional to the product of its moves' weights. If there's no way, it fails with `DiedOut { step, hopeless_at }`. |
-| `chance()` | Returns the chance that an unconstrained walk would have qualified. It has a `numerator` and a `denominator`, each a `big.Nat`, and `to_float()`. |
+| `chance()` | Returns the chance that an unconstrained walk would have qualified. It has a `numerator` and a `denominator`, each a `big.Nat`, and `to_float()`. That's 0 for a chance below about 1e-324, so there's also `log10()`, its logarithm to base 10. That's always finite, is within a millionth, is never above 0, and is exactly 0 for a certainty. |
 | `total_weight()` | Returns the sum of the qualifying paths' weights. If each step's moves all differ and have a weight of 1, that's how many there are. |
 | `path_for(ticket)` | Returns the path that holds a ticket, which is a number below `total_weight()`. A path holds as many tickets as its weight. Use it to list paths, or to bring your own randomness. |
 
@@ -163,7 +163,7 @@ They assume the claims of Stet's `big`, `random` and std, which are proved separ
 - **Finishing a draw.** `draw` and `draw_from` try until they get a ticket. If the generator's numbers are uniform, each try is proved to succeed at least half of the time.
 - **Lowest terms.** That a chance is in lowest terms is only tested. It's reduced by `big`'s `gcd`, and every call checks that this leaves no remainder.
 - **The stack.** The proofs allow for running out of it, because `big` recurses. A walk of 200,000 steps is tested.
-- **Floats and text.** `to_float()` is only tested, including that it doesn't panic. It gives 0 for a chance below about 1e-324, though the fraction is never 0. The messages, and how a chance prints, are only tested too.
+- **Floats and text.** `to_float()` and `log10()` are only tested, including that they don't panic. The messages, and how a chance prints, are only tested too.
 - **Cost.** Nothing is proved about time or memory. Tests check how many counts each rule needs, and that steps cost nothing once the walks have died out. They also check that steps share a calendar's moves, that equal sums are joined, and that replaced sums are never worked out. A script checks that drawing a year's rest after each day takes at most twice as long as 365 plain draws. The times and sizes above were only measured.
 
 The tests also compare the package with a model that lists every walk, with known formulas, and with the paths that some seeds have to give.

@@ -44,10 +44,13 @@ test "a chance that's too small for a float is still exact" {
 }
 
 test "a chance that's too small for a float has a logarithm" {
-  steps = [(-3, 10), (-2, 20), (-1, 30), (0, 25), (10, 15)].map(((size, weight)) => Step { size, weight })
-  chance = Sampler(Rules { steps, length: 3650, start: 2, lower: :fixed(0), upper: :fixed(5) }).chance()
+  steps =
+    [(-3, 10), (-2, 20), (-1, 30), (0, 25), (10, 15)].map(((size, weight)) => Step { size, weight })
+  chance =
+    Sampler(Rules { steps, length: 3650, start: 2, lower: :fixed(0), upper: :fixed(5) }).chance()
   expect chance.to_float() == 0.0 and chance.log10().to_fixed(7) == "-2190.5368386"
-  expect Sampler(Rules { ..coin(4000), end: :exactly(4000) }).chance().log10().to_fixed(7) == "-1204.1199827"
+  expect Sampler(Rules { ..coin(4000), end: :exactly(4000) }).chance().log10().to_fixed(7)
+    == "-1204.1199827"
 }
 
 test "a certainty's logarithm is 0, with no sign" {

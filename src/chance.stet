@@ -12,10 +12,21 @@ Chance is Shown {
   fn text(self) -> Text { "{@numerator}/{@denominator}" }
 }
 
-// Returns the nearest float. A chance below about 1e-324 gives 0, though the fraction never is.
-pub fn Chance.to_float(self) -> F64 {
-  quotient = @numerator.to_integer().divide_to_float(@denominator.to_integer())
-  quotient else panic("a chance is between 0 and 1")
+// Returns the nearest float. A chance below about 1e-324 gives 0, though the fraction never is, so
+// read one that may be tiny by `log10`.
+pub fn Chance.to_float(self) -> F64 { nearest_float(@numerator, @denominator) }
+
+// Returns the logarithm to base 10, to within a millionth. It's always finite, is never above 0,
+// and is exactly 0 for a certainty.
+pub fn Chance.log10(self) -> F64 {
+  // Doubling the chance this often brings it above 1/4, where a float is precise, but not above 1.
+  // So neither term can be above 0, however it's rounded.
+  doublings = max(@denominator.bit_length() - @numerator.bit_length() - 1, 0)
+  nearest_float(@numerator.shl(doublings), @denominator).log10() - F64(doublings) * 2.0.log10()
+}
+
+fn nearest_float(take part: Nat, take whole: Nat) -> F64 {
+  part.to_integer().divide_to_float(whole.to_integer()) else panic("a chance is between 0 and 1")
 }
 
 // Returns `part` out of `whole`.
