@@ -18,7 +18,7 @@ There are none.
 - The peak is the path's highest position: the path lands on it at least once, which may be at the start, and never passes it.
 - The position is a score difference, so one side leads above 0 and the other below. The lead changes when a side goes ahead and the other side was the last to lead. A tie changes nothing, and nor does the first lead of a game that starts level.
 - A walk dies at the step where it breaks a rule, and not at an earlier one from which that was bound to happen. One that only lacks lead changes or its peak dies at the last step.
-- A seeded generator counts as exact enough for rules 3 and 8. `draw`'s has 2^256 states, so where more paths than that qualify, only `path_for` with a uniform ticket of the caller's can reach them all.
+- A seeded generator counts as exact enough for rules 3 and 8. Only a seed's low 64 bits count, so a fresh seed for each draw reaches at most 2^64 paths. Where more than that qualify, as for a coin's 65 steps, some never turn up that way. `path_for`, with a uniform ticket of the caller's, reaches them all.
 - A size that could overflow is refused, even if a limit would stop it. Ten steps of -1, 1 or 2^62, between 0 and 5, are `BadRules`, though paths exist.
 - No rules are refused for their cost. Every reachable position is counted unless it's plainly too high or too low, and running out of memory stops the caller's program.
 - The limits, the peak and any checkpoint at step 0 apply to the start. If it breaks one, the walks die out at step 0.

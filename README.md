@@ -119,7 +119,7 @@ That may be long after your mistake, so `hopeless_at` says where your positions 
 | `total_weight()` | Returns the sum of the qualifying paths' weights. If each step's moves all differ and have a weight of 1, that's how many there are. |
 | `path_for(ticket)` | Returns the path that holds a ticket, which is a number below `total_weight()`. A path holds as many tickets as its weight. Use it to list paths, or to bring your own randomness. |
 
-`draw` and `draw_from` pick a ticket with your generator. A generator has only so many states, so in a long walk its seeds can't reach every path, and it's no good for secrets. If either matters, give `path_for` a uniform ticket of your own, with a checkpoint for each position so far.
+`draw` and `draw_from` pick a ticket with your generator. `random.new` uses only a seed's low 64 bits, so seeds 5 and 5 + 2^64 give the same path, and a fresh seed for each draw reaches at most 2^64 paths. Some paths of a coin's 65 steps never turn up that way. Nor is the generator any good for secrets. If either matters, give `path_for` a uniform ticket of your own, with a checkpoint for each position so far.
 
 ## Cost
 A sampler keeps an exact count for each position that's reachable at each step, and the counts get longer with the walk. So between limits, memory grows with the square of the length, and without them with the cube. `lead_changes: n` multiplies it by up to 2n + 3, and `peak` by up to 2.
@@ -159,7 +159,7 @@ These hold for all rules and calendars, as long as memory and the stack don't ru
 
 ### Where the proofs stop
 They assume the claims of Stet's `big`, `random` and std, which are proved separately.
-- **The generator.** A draw is only as exact as your generator is random, which nothing proves. No seeded generator can reach every path of a long walk. The tests sample every bit of large tickets, and every step of a long walk.
+- **The generator.** A draw is only as exact as your generator is random, which nothing proves. Fresh seeds reach at most 2^64 paths. The tests sample every bit of large tickets, and every step of a long walk.
 - **Finishing a draw.** `draw` and `draw_from` try until they get a ticket. If the generator's numbers are uniform, each try is proved to succeed at least half of the time.
 - **Lowest terms.** That a chance is in lowest terms is only tested. It's reduced by `big`'s `gcd`, and every call checks that this leaves no remainder.
 - **The stack.** The proofs allow for running out of it, because `big` recurses. A walk of 200,000 steps is tested.
