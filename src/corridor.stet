@@ -38,7 +38,6 @@ pub fn Corridor.new(course: Course) -> Corridor {
   var windows = List.filled(length + 1, Window { low: 1, high: 0 })
   windows[length] = course.window_at(length)
   for time in reverse 0..length {
-    invariant windows.size == length + 1
     invariant every done in time..=length { leaves_no_path_out(course.rules, done, windows[done]) }
 
     (allowed, later) = (course.window_at(time), windows[time + 1])
@@ -98,7 +97,6 @@ fn spans_of(rules: Rules) -> List<Span> {
       )
     } by {
       moves = moves_under(rules.steps, rules.periods[..index], time + 1)
-      usable_is_within(period.steps, own.least, own.most)
       sums_are_between(
         moves,
         usable(period.steps),
@@ -107,7 +105,6 @@ fn spans_of(rules: Rules) -> List<Span> {
         own.least,
         own.most,
       )
-      prove rules.periods[..index + 1][..index] == rules.periods[..index]
     }
   }
 
@@ -125,9 +122,7 @@ fn apply_period(period: Period, own: Span, edit spans: List<Span>) {
     }
   }
 
-  proof covered_by_strides(period, spans.size)
   for count in 0..period.count_covered(spans.size) {
-    invariant spans.size == old spans.size
     invariant every time, span in spans {
       if covers(period, time + 1) and time + 1 < period.first + count * period.stride {
         is_changed(period, own, (old spans)[time], span)
@@ -143,8 +138,6 @@ fn apply_period(period: Period, own: Span, edit spans: List<Span>) {
       :on_top => Span { least: span.least + own.least, most: span.most + own.most }
     }
   }
-
-  proof next_covered(period, spans.size, times_covered(period, spans.size))
 }
 
 fn span_of(steps: [Step]) -> Span {

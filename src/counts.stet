@@ -11,9 +11,7 @@ import ./meaning {
   is_hopeless_at, qualifies, qualifying_weight, survives, weight_after, weight_through,
 }
 import ./moves { Move, exact }
-import ./reach {
-  DiedOut, Reach, beginning_survives, keeps_paths, dying_step, explore, follow, follow_step,
-}
+import ./reach { DiedOut, Reach, dying_step, explore, follow, follow_step, keeps_paths }
 import ./rules { Rules }
 import ./schedule { Schedule }
 import ./tickets { finish, holder, holder_from, some_finish_has_a_ticket, some_ticket_has_a_finish }

@@ -6,8 +6,8 @@ import ./corridor { Corridor, cost_in_states }
 import ./course { Course, State, Window, advance_follows_path, prefix_survives, state_matches_path }
 import ./listing { moves_are_listed, moves_at }
 import ./meaning {
-  Walk, can_finish, can_last, can_last_from, can_pass, qualifies, dies_out_at, dies_out_from,
-  extended, keeps_to, lasts, survives,
+  Walk, can_finish, can_last, can_last_from, can_pass, dies_out_at, dies_out_from, extended,
+  keeps_to, lasts, qualifies, survives,
 }
 import ./moves { Move, exact }
 import ./rules { Rules }
@@ -95,6 +95,7 @@ pub fn explore(course: Course) -> Reach fails DiedOut {
     layers.push(next)
   }
 
+  // A state that was left out is outside the corridor, where no qualifying path goes.
   proof corridor_keeps_paths(course, corridor, layers)
   Reach { states: layers, schedule }
 }

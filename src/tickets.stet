@@ -77,20 +77,11 @@ pub proof fn some_ticket_has_a_finish(rules: Rules, so_far: [Int]) {
   decreases max(rules.length + 1 - so_far.size, 0)
   claim if not can_finish(rules, so_far) { weight_after(rules, so_far) == 0 }
 
-  if so_far.size > rules.length {
-    prove if qualifies(rules, so_far) {
-      finishes(rules, so_far, Walk { positions: so_far }.positions)
-    }
-  } else if not can_finish(rules, so_far) {
+  if so_far.size <= rules.length and not can_finish(rules, so_far) {
     prove every move in moves_at(rules, so_far.size) {
       weight_after(rules, extended(so_far, move)) == 0
     } by {
-      longer = extended(so_far, move)
-      prove every walk: Walk {
-        if finishes(rules, longer, walk.positions) { finishes(rules, so_far, walk.positions) }
-      }
-
-      some_ticket_has_a_finish(rules, longer)
+      some_ticket_has_a_finish(rules, extended(so_far, move))
     }
   }
 }

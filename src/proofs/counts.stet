@@ -50,12 +50,6 @@ proof fn hopeful_path_survives(rules: Rules, path: [Int]) {
   claim if can_finish(rules, path) {
     survives(rules, path) and can_pass(rules, path.size - 1, path[path.size - 1])
   }
-
-  prove every walk: Walk {
-    if finishes(rules, path, walk.positions) { survives(rules, path) }
-  } by {
-    beginning_survives(rules, walk.positions, path.size)
-  }
 }
 
 // If some path qualifies, an empty list can be finished, and so can the start alone.
@@ -65,7 +59,6 @@ proof fn start_is_hopeful(rules: Rules, path: [Int]) {
   claim if path.size > 0 { can_finish(rules, path[..1]) == (path[0] == rules.start) }
 
   some_ticket_has_a_finish(rules, [rules.start])
-  prove if path.size > 0 { path[..1] == [path[0]] }
 }
 
 // Whether the counts have the state that a path leads to.

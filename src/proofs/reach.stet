@@ -190,24 +190,6 @@ proof fn narrowing_keeps_layers(
 proof fn corridor_keeps_paths(course: Course, corridor: Corridor, layers: [List<State>]) {
   require corridor.suits(course.rules), are_explored(course, corridor, layers)
   claim are_reachable(course, layers)
-
-  prove every time in 0..layers.size - 1 {
-    keeps_paths(course, time, layers[time], layers[time + 1])
-  } by {
-    window_keeps_paths(course, corridor, time, layers[time], layers[time + 1])
-  }
-}
-
-proof fn window_keeps_paths(
-  course: Course,
-  corridor: Corridor,
-  time: Int,
-  states: [State],
-  later: [State],
-) {
-  require corridor.suits(course.rules), 0 <= time < course.rules.length
-  require are_successors(course, time, states, later, :inside(corridor.at(time + 1)))
-  claim keeps_paths(course, time, states, later)
 }
 
 // A qualifying path's state is in each layer.
@@ -223,34 +205,26 @@ proof fn path_is_listed(course: Course, layers: [List<State>], walk: Walk, time:
   state_matches_path(course, path[..time + 1])
   if time > 0 {
     path_is_listed(course, layers, walk, time - 1)
-    beginning_survives(course.rules, path, time)
     state_matches_path(course, path[..time])
     moves_are_listed(course.rules, time, path[time] - path[time - 1])
-    prove path[..time + 1][..time] == path[..time]
     prove can_pass(course.rules, time, path[time])
     prove keeps_paths(course, time - 1, layers[time - 1], layers[time])
   }
 }
 
-pub proof fn beginning_survives(rules: Rules, path: [Int], size: Int) {
+proof fn beginning_survives(rules: Rules, path: [Int], size: Int) {
   require survives(rules, path), 1 <= size <= path.size
   decreases path.size - size
   claim survives(rules, path[..size])
 
-  if size < path.size {
-    beginning_survives(rules, path, size + 1)
-    prefix_survives(rules, path[..size + 1])
-  }
+  if size < path.size { beginning_survives(rules, path, size + 1) }
 }
 
 proof fn empty_corridor_has_no_path(course: Course, corridor: Corridor, layers: [List<State>]) {
   require corridor.suits(course.rules), is_exhausted(course, corridor, layers)
   claim not can_last(course.rules, course.rules.length)
 
-  corridor_keeps_paths(course, corridor, layers)
-  window_keeps_paths(course, corridor, layers.size - 1, layers[layers.size - 1], [])
   longer = layers + [List<State>()]
-  prove are_reachable(course, longer)
   prove every walk: Walk { not qualifies(course.rules, walk.positions) } by {
     if qualifies(course.rules, walk.positions) { path_is_listed(course, longer, walk, layers.size) }
   }

@@ -26,7 +26,6 @@ proof fn applied_is_between(rules: Rules, indexes: [Int]) {
   if indexes.last() is some(index) and rules.periods.get(index) is some(period) {
     earlier = indexes[..indexes.size - 1]
     applied_is_between(rules, earlier)
-    usable_is_between(period.steps)
     sums_are_between(
       applied(rules, earlier),
       usable(period.steps),
