@@ -25,7 +25,7 @@ pub fn Chance.log10(self) -> F64 {
   nearest_float(@numerator.shl(doublings), @denominator).log10() - F64(doublings) * 2.0.log10()
 }
 
-fn nearest_float(take part: Nat, take whole: Nat) -> F64 {
+fn nearest_float(part: Nat, whole: Nat) -> F64 {
   part.to_integer().divide_to_float(whole.to_integer()) else panic("a chance is between 0 and 1")
 }
 
