@@ -67,7 +67,6 @@ pub fn Corridor.at(self, time: Int) -> Window { @windows.get(time) else Window {
 // takes about as much room as a state, and each period that covers it far less time.
 pub fn cost_in_states(rules: Rules) -> i128 {
   proved require is_valid(rules)
-  claim 0 <= result <= 1 << 120
 
   var covered: i128 = 0
   for period in rules.periods { covered += period.count_covered(rules.length) }

@@ -67,18 +67,10 @@ pub fn explore(course: Course) -> Reach fails DiedOut {
     invariant can_last(course.rules, time)
 
     schedule.add_step(course.rules)
-    moves = schedule.at(time + 1)
-
-    // A corridor is as long as the walk, which may die out far sooner. So it's only made once the
-    // states could cost more than it does.
     spec earlier = corridor
-    if corridor.is_open() {
-      allowance -= layers[time].size
-      if i128(layers[time].size) * moves.size > allowance { corridor = Corridor(course) }
-    }
-
+    next =
+      next_layer(course, time, layers[time], schedule.at(time + 1), edit corridor, edit allowance)
     proof narrowing_keeps_layers(course, earlier, corridor, layers)
-    next = successors(course, time, layers[time], moves, :inside(corridor.at(time + 1)))
     proof successors_are_reached(
       course,
       [],
@@ -98,6 +90,43 @@ pub fn explore(course: Course) -> Reach fails DiedOut {
   // A state that was left out is outside the corridor, where no qualifying path goes.
   proof corridor_keeps_paths(course, corridor, layers)
   Reach { states: layers, schedule }
+}
+
+// Returns the states in the corridor that these lead to. A corridor is as long as the walk, which
+// may die out far sooner. So it stays open until the states have cost more than making it would,
+// and `allowance` is how many more it takes.
+fn next_layer(
+  course: Course,
+  time: Int,
+  states: [State],
+  moves: [Move],
+  edit corridor: Corridor,
+  edit allowance: i128,
+) -> List<State> {
+  require 0 <= time < course.rules.length
+  proved require exact(moves) == moves_at(course.rules, time + 1) and corridor.suits(course.rules)
+  claim corridor.suits(course.rules)
+    and ((old corridor).is_open() or identical(corridor, old corridor))
+  claim are_successors(course, time, states, result, :inside(corridor.at(time + 1)))
+
+  if corridor.is_open() {
+    var found = Set<State>()
+    for at, state in states {
+      invariant are_successors(course, time, states[..at], found.keys(), :anywhere)
+
+      add_successors(course, time, state, moves, :anywhere, edit found)
+      if found.size > allowance { break }
+    }
+
+    if found.size <= allowance {
+      allowance -= found.size
+      return found.keys()
+    }
+
+    corridor = Corridor(course)
+  }
+
+  successors(course, time, states, moves, :inside(corridor.at(time + 1)))
 }
 
 // Returns the first step that no walk survives, once the corridor has none left after these layers.

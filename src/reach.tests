@@ -44,21 +44,23 @@ test "walks that can't reach the end still die only where they break a rule" {
   rules = Rules { steps, length: 10, upper: :fixed(5), end: :exactly(30) }
   expect positions(rules) fails DiedOut { step: 6, .. }
 
-  // The one walk that could end this low changes the lead at step 2. Others last to the end.
-  falling = Rules { ..coin(5), start: 1, end: :exactly(-4), lead_changes: 0 }
-  expect positions(falling) fails DiedOut { step: 5, .. }
+  // The one walk that could end this low changes the lead at step 6. Others last to the end.
+  falling = Rules { ..coin(9), start: 5, end: :exactly(-4), lead_changes: 0 }
+  expect positions(falling) fails DiedOut { step: 9, .. }
 }
 
+// Each has more states than steps, so that a corridor is made.
 test "a corridor may reach the ends of an Int" {
   (least, most) = (Int.min_value(), Int.max_value())
-  rules = Rules { steps: [Step { size: least }, Step { size: most }], length: 1 }
-  expect positions(Rules { ..rules, end: :at_most(least) }) == [[0], [least]]
-  expect positions(Rules { ..rules, end: :at_least(most) }) == [[0], [most]]
-  expect positions(Rules {
-    steps: [Step { size: most }],
-    length: 1,
-    end: :exactly(least),
-  }) fails DiedOut { step: 1, .. }
+  rules = Rules { steps: [least, 0, most].map(size => Step { size }), length: 1 }
+  expect positions(Rules { ..rules, end: :at_most(0) }) == [[0], [least, 0]]
+  expect positions(Rules { ..rules, end: :at_least(0) }) == [[0], [0, most]]
+
+  rises = [1, 2, most / 2].map(size => Step { size })
+  expect positions(Rules { steps: rises, length: 2, end: :exactly(least) }) fails DiedOut {
+    step: 2,
+    ..,
+  }
 }
 
 test "an end of the wrong parity, or an empty range, can't be met" {

@@ -51,9 +51,23 @@ fn check_impossible_end() {
   panic("an impossible end is met")
 }
 
+// Its few steps each try millions of moves, but lead to only thousands of positions. So nothing
+// should be spent on the steps that it never takes.
+fn check_early_death() {
+  steps = List.filled_by(5000, at => Step { size: -5000 - at })
+  rules = Rules { steps, length: 20_000_000, start: 16_000, lower: :fixed(0), end: :exactly(0) }
+  _ = count_within(50, rules) catch DiedOut(died) {
+    if died.step != 4 { panic("the stock runs out at the wrong step") }
+    return
+  }
+
+  panic("a stock that runs out has a path")
+}
+
 fn main() {
   check_strict_end(3650, 100, 1.34137e-23)
   check_strict_end(7300, 350, 1.28620e-52)
   check_falling_checkpoint()
   check_impossible_end()
+  check_early_death()
 }
