@@ -187,7 +187,10 @@ pub fn follow(course: Course, schedule: Schedule, path: [Int]) -> State fails Di
     invariant survives(course.rules, path[..step])
       and course.state_after(path[..step]) == some(state)
 
+    // The path is the only walk that keeps to its own positions.
     proof positions_decide(course.rules, path, step)
+
+    // So if it dies here, no walk lasts through this step, and that's the first.
     proof is_first_death(course.rules, path, step)
     proof death_is_final(course.rules, path, step)
     state = follow_step(course, schedule, path, step, state) else fail DiedOut { step }
@@ -227,7 +230,10 @@ pub fn dying_step(course: Course, schedule: Schedule, path: [Int], state: State)
   proved require not can_finish(course.rules, path)
   claim dies_out_from(course.rules, path, result)
 
+  // The search begins with the one state that the path leads to.
   proof positions_are_live(course, path, state)
+
+  // It ends early, since a walk that lasted to the end would finish the path.
   proof lasting_is_finishing(course.rules, path)
   var states: List<State> = [state]
   for time in path.size - 1..course.rules.length {
