@@ -128,7 +128,7 @@ A sampler keeps an exact count for each position that's reachable at each step, 
 - **Time grows with the number of different sizes.** Listing one many times costs no more than giving it a weight, so ten years of observed days will do as `steps`.
 - **Periods on top cost as much as the different moves that they make,** even moves that the limits rule out. Forty periods of 0 or 1 make 41 moves, but forty whose sums never coincide make 2^40, which won't fit in memory. The moves are worked out and kept once for each set of periods in effect, and only at steps that some walk reaches.
 - **Each step looks through all of the periods,** once, as it's counted. So use a stride where you can: 50,000 steps that each have their own period take 2 s.
-- **`draw_from` takes about as long as `draw`,** and less as more of the path is given. Drawing a year's rest again after each of its days took 0.05 s, and 365 plain draws took 0.14 s. But if your positions are fine so far and can't be finished, it searches the positions that follow for the step to name. That took 0.13 s in a walk that took 0.6 s to count.
+- **`draw_from` takes about as long as `draw`,** and less as more of the path is given. Drawing a year's rest again after each of its days took 0.05 s, and 365 plain draws took 0.14 s. But if your positions are fine so far and can't be finished, it searches all the positions that follow for the step to name, even those that weren't worth counting. That can take longer than the count did.
 - **The package sets no limit,** and running out of memory stops your program. So bound any rules that come from strangers.
 
 These were measured on one core:
@@ -164,6 +164,6 @@ They assume the claims of Stet's `big`, `random` and std, which are proved separ
 - **Lowest terms.** That a chance is in lowest terms is only tested. It's reduced by `big`'s `gcd`, and every call checks that this leaves no remainder.
 - **The stack.** The proofs allow for running out of it, because `big` recurses. A walk of 200,000 steps is tested.
 - **Floats and text.** `to_float()` and `log10()` are only tested, including that they don't panic. The messages, and how a chance prints, are only tested too.
-- **Cost.** Nothing is proved about time or memory. Tests check how many counts each rule needs, and that steps cost nothing once the walks have died out. They also check that steps share a calendar's moves, that equal sums are joined, and that replaced sums are never worked out. A script checks that drawing a year's rest after each day takes at most twice as long as 365 plain draws. The times and sizes above were only measured.
+- **Cost.** Nothing is proved about time or memory. Tests check how many counts each rule needs, and that steps cost nothing once the walks have died out. They also check that steps share a calendar's moves, that equal sums are joined, and that replaced sums are never worked out. Drawn rules check that positions which plainly miss a later target are next to never counted, and that a repeated size has the same tickets as one that's listed once. Scripts limit the memory for a strict end and the time for ten years of observed days, and check that drawing a year's rest after each day takes at most twice as long as 365 plain draws. The times and sizes above were only measured.
 
 The tests also compare the package with a model that lists every walk, with known formulas, and with the paths that some seeds have to give.
