@@ -155,8 +155,11 @@ fn last_death(
     moves = schedule.at(time + 1)
     spec before = strays + layer_at(layers, time)
     strays = successors(course, time, strays, moves, :anywhere)
-    if time < layers.size {
-      strays += successors(course, time, layers[time], moves, :outside(corridor.at(time + 1)))
+
+    // No walk strays where the corridor is as wide as the rules allow.
+    window = corridor.at(time + 1)
+    if time < layers.size and not corridor.is_open() and window != course.window_at(time + 1) {
+      strays += successors(course, time, layers[time], moves, :outside(window))
     }
 
     proof successors_are_live(course, [], time, before, strays + layer_at(layers, time + 1))
