@@ -78,10 +78,6 @@ To find a step's *moves*, begin with the usual sizes, and apply each period that
 
 The other rules see only the position after a whole move. An unconstrained walk follows the same calendar, and makes each move with a chance of its weight over that step's total.
 
-**Bad periods** fail with `BadRules.bad_period(index, fault)`, even if they cover no step. The index starts at 0, and the `PeriodFault` is `:bad_first`, `:bad_stride`, `:last_before_first`, `:negative_weight` or `:no_steps`.
-
-**Overflow** goes by one cautious rule. Add to the start the largest usual rise times the length, and each period's largest rise times the number of this walk's steps that it covers, whichever kind it is. That has to fit in an Int, and so does the same sum of the largest falls. Sizes of weight 0 don't count, and a list with no rise, or no fall, adds 0. The fault is `position_overflow` if the usual sizes alone break the rule. Otherwise it's `period_overflow(index)`, for the period that takes the sum out of range.
-
 ## Going on from the positions so far
 Say that the shop has had its first four days. Give the same sampler those positions, from step 0 on, and it returns them with a drawn rest.
 
@@ -96,7 +92,7 @@ _ = sampler.draw_from([2, 9, 7, 8], edit rng) catch DiedOut(died) {
 }
 ```
 
-The steps keep their numbers, so Sunday is still step 7. Lead changes that you've already had count, and so does a peak that you've already touched. An empty list, or the start alone, gives the path that `draw` would, and a finished path comes back as it is. Nothing is counted again, so one sampler serves any number of these calls, in any order.
+The steps keep their numbers, so Sunday is still step 7. Lead changes that you've already had count, and so does a peak that you've already touched. An empty list, or the start alone, gives the path that `draw` would, and a finished path comes back as it is. Nothing is counted again and the sampler doesn't change, so one sampler serves any number of these calls, in any order.
 
 If there's no way to finish, it fails with `DiedOut { step, hopeless_at }`, and leaves your generator as it was. The `step` is the first that no walk survives while it keeps to your positions. It's the first of these that applies:
 
@@ -120,6 +116,25 @@ That may be long after your mistake, so `hopeless_at` says where your positions 
 | `path_for(ticket)` | Returns the path that holds a ticket, which is a number below `total_weight()`. A path holds as many tickets as its weight. Use it to list paths, or to bring your own randomness. |
 
 `draw` and `draw_from` pick a ticket with your generator. `random.new` uses only a seed's low 64 bits, so seeds 5 and 5 + 2^64 give the same path, and a fresh seed for each draw reaches at most 2^64 paths. Some paths of a coin's 65 steps never turn up that way. Nor is the generator any good for secrets. If either matters, give `path_for` a uniform ticket of your own, with a checkpoint for each position so far.
+
+## Bad rules
+Rules that make no sense fail with a `BadRules`, which names one of these faults. Rules that are only impossible to meet give `DiedOut` instead.
+
+| Fault | What's wrong |
+|-|-|
+| `bad_length(length)` | The length is negative, or too long for a list. |
+| `negative_weight(step)` | A usual size has a negative weight. |
+| `no_steps` | No usual size has any weight. |
+| `wrong_limit_size(size)` | A moving limit doesn't have `length + 1` values. |
+| `checkpoint_outside_walk(step)` | A checkpoint is before step 0 or after the last step. |
+| `negative_lead_changes(count)` | The number of lead changes is negative. |
+| `bad_period(index, fault)` | A period has a `PeriodFault`. That's a first step below 1 (`bad_first`), a stride below 1 (`bad_stride`), a last step before its first (`last_before_first`), a negative weight (`negative_weight`), or no size with any weight (`no_steps`). |
+| `position_overflow(step)` | A usual size would leave the range of an Int if it were taken at every step. |
+| `period_overflow(index)` | The usual sizes fit, but this period takes a sum in the rule below out of range. |
+
+A period's index starts at 0. Each period is checked even if it covers no step of the walk, and the usual sizes are checked even if periods replace them at every step.
+
+**Overflow** goes by one cautious rule. Add to the start the largest usual rise times the length, and each period's largest rise times the number of this walk's steps that it covers, whichever kind it is. That has to fit in an Int, and so does the same sum of the largest falls. Sizes of weight 0 don't count, and a list with no rise, or no fall, adds 0. Rules that break this are refused even if no walk would really overflow. So ten steps of -1, 1 or 2^62, between limits of 0 and 5, are bad rules, though they have paths.
 
 ## Cost
 A sampler keeps an exact count for each position that's reachable at each step, and the counts get longer with the walk. So between limits, memory grows with the square of the length, and without them with the cube. `lead_changes: n` multiplies it by up to 2n + 3, and `peak` by up to 2.
@@ -151,7 +166,7 @@ These hold for all rules and calendars, as long as memory and the stack don't ru
 - **Drawing.** `draw` picks a ticket with your generator, and returns the path that holds it. If the generator's numbers are uniform and independent, every ticket is equally likely. No number is used twice. src/picks.stet has the details.
 - **Going on.** If some path that qualifies begins with your positions, `draw_from` returns one that begins with exactly them. It picks as `draw` does, and each way to finish holds as many tickets as the product of its remaining moves' weights. From the start alone, or no positions, it gives the path that `draw` would.
 - **Totals.** `total_weight()` is the sum of the qualifying paths' weights. `chance()` is that over the weight of all walks on the same calendar, and is above 0 and at most 1.
-- **Bad rules.** `Sampler(rules)` fails with `BadRules` just when the rules have one of the faults that NOTES.md lists, and it names one that they really have. Breaking the cautious rule for overflow is such a fault, even if no walk would really overflow.
+- **Bad rules.** `Sampler(rules)` fails with `BadRules` just when the rules have one of the faults under [Bad rules](#bad-rules), and it names one that they really have. Breaking the cautious rule for overflow is such a fault, even if no walk would really overflow.
 - **Dying out.** Any other rules give a sampler if some path qualifies, and otherwise `DiedOut`, with the first step that no walk survives. If your positions can't be finished, `draw_from` fails in the same way, for the walks that keep to them, and leaves your generator as it was.
 - **Going wrong.** That failure always has a `hopeless_at`. Some path that qualifies begins with your positions before that step, and none does once it's included. `Sampler(rules)` never gives one.
 - **No overflow.** No walk can leave an Int under rules that are accepted, and no index, sum or conversion in the package goes out of range.
