@@ -1,16 +1,12 @@
 import random
 
-fn coin(length: Int) -> Rules {
-  Rules { steps: [Step { size: -1 }, Step { size: 1 }], length }
-}
+import ./tests/answers { chance_of, paths_of, total_of }
+import ./tests/samples { coin, weighted }
 
 fn stock_level(length: Int) -> Rules {
   steps: List<Step> = [Step { size: -1, weight: 3 }, Step { size: 2, weight: 1 }]
   Rules { steps, length, start: 3, lower: :fixed(0) }
 }
-
-fn total_of(rules: Rules) -> Text { "{Sampler(rules).total_weight()}" }
-fn chance_of(rules: Rules) -> Text { "{Sampler(rules).chance()}" }
 
 test "walks that stay above 0 and return to it are counted by the Catalan numbers" {
   excursion = Rules { ..coin(10), lower: :fixed(0), end: :exactly(0) }
@@ -44,8 +40,7 @@ test "a chance that's too small for a float is still exact" {
 }
 
 test "a chance that's too small for a float has a logarithm" {
-  steps =
-    [(-3, 10), (-2, 20), (-1, 30), (0, 25), (10, 15)].map(((size, weight)) => Step { size, weight })
+  steps = weighted([(-3, 10), (-2, 20), (-1, 30), (0, 25), (10, 15)])
   chance =
     Sampler(Rules { steps, length: 3650, start: 2, lower: :fixed(0), upper: :fixed(5) }).chance()
   expect chance.to_float() == 0.0 and chance.log10().to_fixed(7) == "-2190.5368386"
@@ -151,14 +146,6 @@ test "a seed keeps its paths from one version to the next, even in a long walk" 
   second = sampler.draw(edit rng)
   expect first.chunks(30).map(month => month[0]) == [3, 9, 6, 9, 3, 9, 15, 3, 6, 6, 12, 6, 3]
   expect first.sum() == 2703 and second.sum() == 2913
-}
-
-// Lists the paths of rules whose weights are all 1.
-fn paths_of(rules: Rules) -> List<List<Int>> {
-  sampler = Sampler(rules)
-  var paths = List<List<Int>>()
-  while sampler.path_for(Nat.from_u64(u64(paths.size))) is some(path) { paths.push(path) }
-  paths
 }
 
 test "neither a tie nor the first lead is a lead change" {

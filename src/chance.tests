@@ -1,6 +1,6 @@
 import random
 
-fn nat(number: u64) -> Nat { Nat.from_u64(number) }
+import ../tests/samples { nat }
 
 // Euclid's algorithm, as a check on big's faster one.
 fn plain_gcd(take a: Nat, take b: Nat) -> Nat {
@@ -43,7 +43,7 @@ test "a chance is 0 as a float only if that's the nearest" {
 // The numerator and the denominator may each be far too large for a float.
 test "a chance of any size has its logarithm, to within a millionth" (a: u32, b: u32, seed: u64) {
   var rng = random.new(seed)
-  (part, whole) = (u64(min(a, b)) + 1, u64(max(a, b)) + 1)
+  (part, whole) = (Int(min(a, b)) + 1, Int(max(a, b)) + 1)
   (ups, downs) = (rng.below(3000), rng.below(1 << rng.below(15)))
   chance = of(nat(part).mul(nat(3).pow(ups)), nat(whole).mul(nat(10).pow(ups + downs)))
   expected = F64(part).log10() - F64(whole).log10() + F64(ups) * 0.3.log10() - F64(downs)

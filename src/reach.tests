@@ -1,10 +1,7 @@
 import random
 
+import ../tests/samples { coin, plain }
 import ./rules { Checkpoint, Period, Rules, Step, Target }
-
-fn coin(length: Int) -> Rules {
-  Rules { steps: [Step { size: -1 }, Step { size: 1 }], length }
-}
 
 fn positions(rules: Rules) -> List<List<Int>> {
   explore(Course(rules)).states.map(states => states.map(state => state.position).sorted())
@@ -52,11 +49,11 @@ test "walks that can't reach the end still die only where they break a rule" {
 // Each has more states than steps, so that a corridor is made.
 test "a corridor may reach the ends of an Int" {
   (least, most) = (Int.min_value(), Int.max_value())
-  rules = Rules { steps: [least, 0, most].map(size => Step { size }), length: 1 }
+  rules = Rules { steps: plain([least, 0, most]), length: 1 }
   expect positions(Rules { ..rules, end: :at_most(0) }) == [[0], [least, 0]]
   expect positions(Rules { ..rules, end: :at_least(0) }) == [[0], [0, most]]
 
-  rises = [1, 2, most / 2].map(size => Step { size })
+  rises = plain([1, 2, most / 2])
   expect positions(Rules { steps: rises, length: 2, end: :exactly(least) }) fails DiedOut {
     step: 2,
     ..,

@@ -1,42 +1,40 @@
-fn coin() -> Rules {
-  Rules { steps: [Step { size: -1 }, Step { size: 1 }], length: 2 }
-}
+import ../tests/samples { coin }
 
 test "a length is 0 or more, and fits in a list" {
-  expect Rules { ..coin(), length: 0 }.validate() succeeds
+  expect coin(0).validate() succeeds
   length = each(-1, Int.min_value(), Int.max_value())
-  expect Rules { ..coin(), length }.validate() fails BadRules.bad_length(length)
+  expect coin(length).validate() fails BadRules.bad_length(length)
 }
 
 test "some step has to have weight, and none may have less than 0" {
   unused = Step { size: 1, weight: 0 }
   negative = Step { size: 2, weight: -1 }
-  expect Rules { ..coin(), steps: [] }.validate() fails :no_steps
-  expect Rules { ..coin(), steps: [unused] }.validate() fails :no_steps
-  expect Rules { ..coin(), steps: [unused, Step { size: 0 }] }.validate() succeeds
-  expect Rules { ..coin(), steps: [negative] }.validate() fails BadRules.negative_weight(negative)
+  expect Rules { ..coin(2), steps: [] }.validate() fails :no_steps
+  expect Rules { ..coin(2), steps: [unused] }.validate() fails :no_steps
+  expect Rules { ..coin(2), steps: [unused, Step { size: 0 }] }.validate() succeeds
+  expect Rules { ..coin(2), steps: [negative] }.validate() fails BadRules.negative_weight(negative)
 }
 
 test "a walk may reach the ends of an Int, but not pass them" {
-  expect Rules { ..coin(), start: Int.max_value() - 2 }.validate() succeeds
-  expect Rules { ..coin(), start: Int.min_value() + 2 }.validate() succeeds
+  expect Rules { ..coin(2), start: Int.max_value() - 2 }.validate() succeeds
+  expect Rules { ..coin(2), start: Int.min_value() + 2 }.validate() succeeds
   start = each(Int.max_value() - 1, Int.min_value() + 1)
-  expect Rules { ..coin(), start }.validate() fails :position_overflow(_)
+  expect Rules { ..coin(2), start }.validate() fails :position_overflow(_)
 }
 
 test "a step that's never taken can't overflow" {
   steps: List<Step> = [Step { size: 1 }, Step { size: Int.max_value(), weight: 0 }]
-  expect Rules { ..coin(), steps }.validate() succeeds
+  expect Rules { ..coin(2), steps }.validate() succeeds
 }
 
 test "a moving limit has a value for every position" {
-  expect Rules { ..coin(), lower: :moving([0, 0, 0]) }.validate() succeeds
-  expect Rules { ..coin(), lower: :moving([0, 0]) }.validate() fails :wrong_limit_size(2)
-  expect Rules { ..coin(), upper: :moving([0, 0, 0, 0]) }.validate() fails :wrong_limit_size(4)
+  expect Rules { ..coin(2), lower: :moving([0, 0, 0]) }.validate() succeeds
+  expect Rules { ..coin(2), lower: :moving([0, 0]) }.validate() fails :wrong_limit_size(2)
+  expect Rules { ..coin(2), upper: :moving([0, 0, 0, 0]) }.validate() fails :wrong_limit_size(4)
 }
 
 fn with_checkpoint_at(step: Int) -> Rules {
-  Rules { ..coin(), checkpoints: [Checkpoint { step, target: :anywhere }] }
+  Rules { ..coin(2), checkpoints: [Checkpoint { step, target: :anywhere }] }
 }
 
 test "a checkpoint is at the start or at one of the steps" {
@@ -46,8 +44,8 @@ test "a checkpoint is at the start or at one of the steps" {
 }
 
 test "a number of lead changes is 0 or more" {
-  expect Rules { ..coin(), lead_changes: each(0, 99) }.validate() succeeds
-  expect Rules { ..coin(), lead_changes: -1 }.validate() fails :negative_lead_changes(-1)
+  expect Rules { ..coin(2), lead_changes: each(0, 99) }.validate() succeeds
+  expect Rules { ..coin(2), lead_changes: -1 }.validate() fails :negative_lead_changes(-1)
 }
 
 test "each refusal says what's wrong" {
@@ -69,7 +67,7 @@ fn fine_period() -> Period {
 }
 
 // The period comes second, and covers no step of the walk.
-fn with_period(period: Period) -> Rules { Rules { ..coin(), periods: [fine_period(), period] } }
+fn with_period(period: Period) -> Rules { Rules { ..coin(2), periods: [fine_period(), period] } }
 
 test "a period's first step and its stride are at least 1" {
   expect with_period(Period { ..fine_period(), first: 1, stride: 1 }).validate() succeeds
@@ -134,7 +132,7 @@ test "a period needs room for its longest size at each step that it covers" {
   kind = each(PeriodKind.all)
   (direction, edge) = each((1, Int.max_value()), (-1, Int.min_value()))
   periods: List<Period> = [thrice(kind, direction * 100), thrice(kind, direction * 1000)]
-  rules = Rules { ..coin(), length: 10, periods }
+  rules = Rules { ..coin(10), periods }
   expect Rules { ..rules, start: edge - direction * 3310 }.validate() succeeds
   expect Rules { ..rules, start: edge - direction * 3309 }.validate() fails :period_overflow(1)
   expect Rules { ..rules, start: edge - direction * 309 }.validate() fails :period_overflow(0)

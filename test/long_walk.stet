@@ -5,9 +5,9 @@ import big { Nat }
 import random
 import walks { Rules, Sampler, Step }
 
-const pairs = 1000
+import ../tests/samples { nat }
 
-fn nat(number: Int) -> Nat { Nat.from_u64(u64(number)) }
+const pairs = 1000
 
 fn catalan(n: Int) -> Nat {
   var number = nat(1)

@@ -1,45 +1,20 @@
 // Rules with periods, as a caller sees them.
 
-import big { Nat }
 import random
-import walks { DiedOut, Period, Rules, Sampler, Step }
+import walks { DiedOut, Period, Rules, Sampler }
 
-// Sizes that each have a weight of 1.
-fn plain(sizes: [Int]) -> List<Step> { sizes.map(size => Step { size }) }
+import ./answers { chance_of, paths_of, total_of }
+import ./samples { nat, on_top, plain, returning_coin, shop, turns, weighted }
 
-// Sizes, each with its weight.
-fn weighted(pairs: [(Int, Int)]) -> List<Step> {
-  pairs.map(((size, weight)) => Step { size, weight })
-}
-
-fn total_of(rules: Rules) -> Text { "{Sampler(rules).total_weight()}" }
-fn chance_of(rules: Rules) -> Text { "{Sampler(rules).chance()}" }
-
-// Returns each path with how many tickets it holds, in the order of their first tickets.
-fn tickets_of(rules: Rules) -> List<(List<Int>, Int)> {
-  sampler = Sampler(rules)
-  var held = Map<List<Int>, Int>(), ticket: u64 = 0
-  while sampler.path_for(Nat.from_u64(ticket)) is some(path) {
-    held.increment(path)
-    ticket += 1
-  }
-
-  held.map((path, count) => (path, count))
-}
-
-fn turns(scale: Int) -> Rules {
-  steps = weighted([(0, 2 * scale), (-3, scale)])
-  Rules {
-    steps: plain([0, 2]),
-    periods: [Period { kind: :instead, steps, first: 2, stride: 2 }],
-    length: 5,
-    lead_changes: 2,
-    end: :at_least(1),
-  }
+// Returns each different path with how often it's listed, in the order that they first turn up.
+fn tally(paths: [List<Int>]) -> List<(List<Int>, Int)> {
+  var counts = Map<List<Int>, Int>()
+  for path in paths { counts.increment(path) }
+  counts.map((path, count) => (path, count))
 }
 
 test "two sides take turns" {
-  expect tickets_of(turns(1)) == [
+  expect tally(paths_of(turns())) == [
     ([0, 0, 0, 2, -1, 1], 2),
     ([0, 2, 2, 2, -1, 1], 2),
     ([0, 2, -1, -1, -1, 1], 2),
@@ -47,32 +22,38 @@ test "two sides take turns" {
     ([0, 2, -1, 1, 1, 3], 2),
   ]
 
-  expect chance_of(turns(1)) == "5/36"
+  expect chance_of(turns()) == "5/36"
 }
 
 test "multiplying a period's weights by ten changes no chance" {
-  expect total_of(turns(10)) == "1000" and chance_of(turns(10)) == "5/36"
-}
-
-fn returning_coin(periods: [Period]) -> Rules {
-  Rules { steps: plain([-1, 1]), periods, length: 4, end: :exactly(0) }
+  var scaled = turns()
+  for edit step in scaled.periods[0].steps { step.weight *= 10 }
+  expect total_of(scaled) == "1000" and chance_of(scaled) == "5/36"
 }
 
 test "a period may end, or even begin, after the walk does" {
-  late = returning_coin([Period { kind: :instead, steps: plain([9]), first: 5, last: 9 }])
+  late = Rules {
+    ..returning_coin(4),
+    periods: [Period { kind: :instead, steps: plain([9]), first: 5, last: 9 }],
+  }
+
   expect total_of(late) == "6" and chance_of(late) == "3/8"
 
-  partial = returning_coin([Period { kind: :instead, steps: plain([1]), first: 4, last: 9 }])
+  partial = Rules {
+    ..returning_coin(4),
+    periods: [Period { kind: :instead, steps: plain([1]), first: 4, last: 9 }],
+  }
+
   expect total_of(partial) == "3" and chance_of(partial) == "3/8"
 }
 
 test "a bad period is named, even if it covers no step" {
-  rules = returning_coin([
+  periods: List<Period> = [
     Period { kind: :instead, steps: plain([1]), first: 4, last: 9 },
     Period { kind: :instead, steps: plain([1]), first: 50, stride: 0 },
-  ])
+  ]
 
-  expect Sampler(rules) fails :bad_period(1, :bad_stride(0))
+  expect Sampler(Rules { ..returning_coin(4), periods }) fails :bad_period(1, :bad_stride(0))
 }
 
 test "a period's numbers may be as large as an Int" {
@@ -80,7 +61,7 @@ test "a period's numbers may be as large as an Int" {
   once = Period { kind: :instead, steps: plain([1]), first: 2, last: most, stride: most }
   unreached = Period { ..once, first: most }
   rules = Rules { steps: plain([0]), periods: [once, unreached], length: 3 }
-  expect tickets_of(rules) == [([0, 0, 1, 1], 1)]
+  expect paths_of(rules) == [[0, 0, 1, 1]]
   expect chance_of(Rules { ..rules, length: 0 }) == "1/1"
 }
 
@@ -94,12 +75,8 @@ test "a repeated size has its tickets at the first place where it has weight" {
     )
   )
 
-  for ticket, position in [-1, -1, 1] {
-    expect sampler.path_for(Nat.from_u64(u64(ticket))) == [0, position]
-  }
+  for ticket, position in [-1, -1, 1] { expect sampler.path_for(nat(ticket)) == [0, position] }
 }
-
-fn on_top(steps: [Step]) -> Period { Period { kind: :on_top, steps, first: 1 } }
 
 test "a day's sales and a delivery are one move, and the limits see only where it ends" {
   rules = Rules {
@@ -110,29 +87,28 @@ test "a day's sales and a delivery are one move, and the limits see only where i
     upper: :fixed(2),
   }
 
-  expect tickets_of(rules) == [([0, 1, 0], 6), ([0, 2, 0], 7), ([0, 2, 1], 21)]
+  expect tally(paths_of(rules)) == [([0, 1, 0], 6), ([0, 2, 0], 7), ([0, 2, 1], 21)]
   expect total_of(rules) == "34" and chance_of(rules) == "17/24"
 }
 
 test "the peak and the lead changes see only where a whole move ends" {
   periods: List<Period> = [on_top(plain([9])), on_top(plain([-5]))]
   rules = Rules { steps: plain([-4]), periods, length: 2, start: 1, peak: 1, lead_changes: 0 }
-  expect tickets_of(rules) == [([1, 1, 1], 1)]
+  expect paths_of(rules) == [[1, 1, 1]]
 }
 
 test "a holiday cancels a delivery only if it's listed after it" {
   delivery = Period { ..on_top(plain([5])), stride: 3 }
   holiday = Period { kind: :instead, steps: plain([0]), first: 4, last: 5 }
   rules = Rules { steps: plain([-1]), length: 7 }
-  expect tickets_of(Rules { ..rules, periods: [delivery, holiday] })
-    == [([0, 4, 3, 2, 2, 2, 1, 5], 1)]
-  expect tickets_of(Rules { ..rules, periods: [holiday, delivery] })
-    == [([0, 4, 3, 2, 7, 7, 6, 10], 1)]
+  expect paths_of(Rules { ..rules, periods: [delivery, holiday] }) == [[0, 4, 3, 2, 2, 2, 1, 5]]
+  expect paths_of(Rules { ..rules, periods: [holiday, delivery] }) == [[0, 4, 3, 2, 7, 7, 6, 10]]
 }
 
 test "sums get their tickets in the order that they first turn up" {
   rules = Rules { steps: plain([1, 0]), periods: [on_top(plain([10, 0, 11]))], length: 1 }
-  expect tickets_of(rules) == [([0, 11], 2), ([0, 10], 1), ([0, 1], 1), ([0, 0], 1), ([0, 12], 1)]
+  expect tally(paths_of(rules))
+    == [([0, 11], 2), ([0, 10], 1), ([0, 1], 1), ([0, 0], 1), ([0, 12], 1)]
 }
 
 test "a shop that's sent too little is told so at once" {
@@ -150,7 +126,7 @@ test "a shop that's sent too little is told so at once" {
 test "weights stay exact, however large they get" {
   steps = weighted([(0, 1 << 62), (1, 1 << 62)])
   rules = Rules { steps, periods: [on_top(steps)], length: 1, end: :exactly(1) }
-  expect Sampler(rules).total_weight() == Nat.from_u64(1).shl(125) and chance_of(rules) == "1/2"
+  expect Sampler(rules).total_weight() == nat(1).shl(125) and chance_of(rules) == "1/2"
 }
 
 test "forty suppliers make 41 moves, and not 2^40" {
@@ -208,7 +184,7 @@ test "a move may be too large for an Int, if the positions aren't" {
   (least, most) = (Int.min_value(), Int.max_value())
   periods: List<Period> = [on_top(plain([most])), on_top(plain([1]))]
   rules = Rules { steps: plain([most]), periods, length: 1, start: least }
-  expect tickets_of(rules) == [([least, most], 1)]
+  expect paths_of(rules) == [[least, most]]
   expect Sampler(Rules { ..rules, start: least + 1 }) fails :period_overflow(1)
 }
 
@@ -220,16 +196,7 @@ test "one huge delivery doesn't make a long walk overflow" {
 
 // The chance was worked out separately, in Python.
 test "the README's shop gives what it says" {
-  sampler = Sampler(Rules {
-    steps: weighted([(-2, 1), (-1, 3)]),
-    periods: [
-      Period { kind: :on_top, steps: plain([6, 8]), first: 1, stride: 7 },
-      Period { kind: :instead, steps: plain([0]), first: 7, stride: 7 },
-    ],
-    length: 14,
-    start: 2,
-    lower: :fixed(0),
-  })
+  sampler = Sampler(shop())
 
   var rng = random.new(1)
   expect sampler.draw(edit rng) == [2, 6, 5, 4, 3, 2, 1, 1, 8, 7, 6, 4, 3, 1, 1]

@@ -1,14 +1,9 @@
 // Going on from the positions so far, as a caller sees it.
 
 import random
-import walks { Checkpoint, DiedOut, Period, Rules, Sampler, Step }
+import walks { Checkpoint, DiedOut, Rules, Sampler, Step }
 
-// Sizes that each have a weight of 1.
-fn plain(sizes: [Int]) -> List<Step> { sizes.map(size => Step { size }) }
-
-fn returning_coin(length: Int) -> Rules {
-  Rules { steps: plain([-1, 1]), length, end: :exactly(0) }
-}
+import ./samples { on_top, plain, returning_coin, shop, turns }
 
 // Whether just these rests are drawn, each about as often as its weight says. The margin is at
 // least four standard deviations.
@@ -35,17 +30,6 @@ test "the ways to finish are drawn in proportion to their weights" {
   expect draws_rests(rules, [5, 3], [([1, 0], 1), ([2, 0], 1), ([2, 1], 3)])
 }
 
-fn turns() -> Rules {
-  steps: List<Step> = [Step { size: 0, weight: 2 }, Step { size: -3 }]
-  Rules {
-    steps: plain([0, 2]),
-    periods: [Period { kind: :instead, steps, first: 2, stride: 2 }],
-    length: 5,
-    lead_changes: 2,
-    end: :at_least(1),
-  }
-}
-
 test "the steps keep their numbers, and the lead changes so far count" {
   expect draws_rests(turns(), [0, 2, 2], [([2, -1, 1], 1)])
   expect draws_rests(turns(), [0, 2, -1, 1], [([1, 1], 1), ([1, 3], 1)])
@@ -57,30 +41,16 @@ test "a peak is still owed only if it hasn't been touched" {
   expect draws_rests(rules, [0, 1, 2, 1], [([0, -1, 0], 1), ([0, 1, 0], 1), ([2, 1, 0], 1)])
 }
 
-// This is the README's.
-fn shop() -> Sampler {
-  Sampler(Rules {
-    steps: [Step { size: -2 }, Step { size: -1, weight: 3 }],
-    periods: [
-      Period { kind: :on_top, steps: plain([6, 8]), first: 1, stride: 7 },
-      Period { kind: :instead, steps: plain([0]), first: 7, stride: 7 },
-    ],
-    length: 14,
-    start: 2,
-    lower: :fixed(0),
-  })
-}
-
 const two_weeks: List<Int> = [2, 6, 5, 4, 3, 2, 1, 1, 8, 7, 6, 4, 3, 1, 1]
 
 test "no positions, or the start alone, give a plain draw" {
   var rng = random.new(1)
-  expect shop().draw_from(two_weeks[..each(0, 1)], edit rng) == two_weeks
+  expect Sampler(shop()).draw_from(two_weeks[..each(0, 1)], edit rng) == two_weeks
 }
 
 test "a finished path is given back" (seed: u64) {
   var rng = random.new(seed)
-  expect shop().draw_from(two_weeks, edit rng) == two_weeks
+  expect Sampler(shop()).draw_from(two_weeks, edit rng) == two_weeks
 }
 
 // This also checks that failing leaves the generator as it was.
@@ -139,7 +109,7 @@ test "more positions than a path has die out after its last step" {
 
 test "positions so far may be at the ends of an Int" {
   (least, most) = (Int.min_value(), Int.max_value())
-  periods = [most, 1].map(size => Period { kind: :on_top, steps: plain([size]), first: 1 })
+  periods = [most, 1].map(size => on_top(plain([size])))
   leap = Rules { steps: plain([most]), periods, length: 1, start: least }
   expect draws_rests(leap, [least, most], [([], 1)])
 
@@ -149,7 +119,7 @@ test "positions so far may be at the ends of an Int" {
 }
 
 test "the README's shop goes on as it says" {
-  sampler = shop()
+  sampler = Sampler(shop())
   var rng = random.new(1)
   expect sampler.draw_from([2, 9, 7, 6, 5], edit rng)
     == [2, 9, 7, 6, 5, 4, 3, 3, 8, 7, 5, 4, 3, 2, 2]

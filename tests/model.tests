@@ -1,9 +1,10 @@
 // Compares the package with a model that lists every walk, and reads the rules off each whole path.
 // The model calls nothing of the package's.
 
-import big { Nat }
 import random
 import walks { Checkpoint, DiedOut, Limit, Period, PeriodKind, Rules, Sampler, Step, Target }
+
+import ./samples { nat }
 
 // The paths of some length, each with the product of its moves' weights.
 type Paths = Map<List<Int>, Int>
@@ -184,8 +185,6 @@ fn small_target(edit rng: random.Rng) -> Target {
     else => :anywhere
   }
 }
-
-fn nat(number: Int) -> Nat { Nat.from_u64(u64(number)) }
 
 test "the count, the chance and the step of dying out are the model's" (seed: u64) {
   var rng = random.new(seed)
