@@ -1,7 +1,8 @@
 import random
 
+import ../tests/drawn { targeted_rules }
 import ../tests/samples { coin, plain }
-import ./rules { Checkpoint, Period, Rules, Step, Target }
+import ./rules { Checkpoint, Rules, Step }
 
 fn positions(rules: Rules) -> List<List<Int>> {
   explore(Course(rules)).states.map(states => states.map(state => state.position).sorted())
@@ -93,54 +94,6 @@ test "only a peak or lead changes multiply the states" {
   expect most_states_at_a_position(Rules { ..free, lead_changes: changes }) == 2 * changes + 3
 }
 
-// The sizes may all be rises, or all falls. The last has no weight.
-fn some_steps(edit rng: random.Rng) -> List<Step> {
-  middle = rng.between(-2, 2)
-  steps = List.filled_by(rng.between(1, 3), _ => Step { size: middle + rng.between(-2, 2) })
-  steps + [Step { size: rng.between(-9, 9), weight: 0 }]
-}
-
-fn some_period(length: Int, edit rng: random.Rng) -> Period {
-  first = rng.between(1, length)
-  Period {
-    kind: if rng.below(2) == 0 { :instead } else { :on_top },
-    steps: some_steps(edit rng),
-    first,
-    last: if rng.below(2) == 0 { first + rng.below(length) } else { none },
-    stride: rng.between(1, 3),
-  }
-}
-
-fn some_target(position: Int, edit rng: random.Rng) -> Target {
-  match rng.below(5) {
-    0 => :exactly(position)
-    1 => :at_least(position)
-    2 => :at_most(position)
-    3 => :between(position - 2, position + 1)
-    else => :anywhere
-  }
-}
-
-// Returns rules whose end and checkpoints lie on one walk, so that they have a path.
-fn some_targeted_rules(edit rng: random.Rng) -> Rules {
-  length = rng.between(20, 40)
-  periods = List.filled_by(rng.below(4), _ => some_period(length, edit rng))
-  var rules = Rules { steps: some_steps(edit rng), periods, length }
-
-  schedule = explore(Course(rules)).schedule
-  var position = 0
-  for step in 1..=length {
-    moves = schedule.at(step)
-    position += Int(moves[rng.below(moves.size)].size)
-    if rng.below(15) == 0 {
-      rules.checkpoints.push(Checkpoint { step, target: some_target(position, edit rng) })
-    }
-  }
-
-  rules.end = some_target(position, edit rng)
-  rules
-}
-
 // Whether a position is too low for a later target even after the largest move at every step, or
 // too high even after the smallest.
 fn plainly_misses(point: Checkpoint, schedule: Schedule, time: Int, position: Int) -> Bool {
@@ -162,10 +115,7 @@ fn plainly_misses(point: Checkpoint, schedule: Schedule, time: Int, position: In
   }
 }
 
-// A sampler pays for each step anyway, so a state or two more for each is next to nothing.
-test "positions that plainly miss a later target are next to never counted" (seed: u64) {
-  var rng = random.new(seed)
-  rules = some_targeted_rules(edit rng)
+fn wasted_states(rules: Rules) -> Int {
   points = rules.checkpoints + [Checkpoint { step: rules.length, target: rules.end }]
   reach = explore(Course(rules))
   var wasted = 0
@@ -175,5 +125,14 @@ test "positions that plainly miss a later target are next to never counted" (see
     })
   }
 
-  expect wasted <= 2 * rules.length
+  wasted
+}
+
+// A sampler pays for each step anyway, so a state or two more for each is next to nothing.
+test "positions that plainly miss a later target are next to never counted" (seed: u64) {
+  var rng = random.new(seed)
+  for _ in 0..5 {
+    rules = targeted_rules(edit rng)
+    expect wasted_states(rules) <= 2 * rules.length
+  }
 }
