@@ -1,19 +1,10 @@
 // Counts long walks in which nearly every reachable position is too high for the end, or too low
-// for a checkpoint. Counting those positions too would take gigabytes.
+// for a checkpoint. Counting those positions too would take gigabytes. If every position is too
+// high, the walks still have to die out at the right step.
 
-import random
-import tasks
 import walks { Checkpoint, DiedOut, Period, Rules, Sampler, Step }
 
-data Outcome { chance: F64, path: List<Int> }
-
-fn count_within(megabytes: Int, rules: Rules) -> Outcome {
-  tasks.isolated(limits: tasks.Limits { memory: megabytes << 20 }, () => {
-    sampler = Sampler(rules)
-    var rng = random.new(1)
-    Outcome { chance: sampler.chance().to_float(), path: sampler.draw(edit rng) }
-  })
-}
+import ../tests/memory { count_within }
 
 fn is_about(chance: F64, expected: F64) -> Bool { (chance / expected - 1.0).abs() < 1e-5 }
 
@@ -51,23 +42,9 @@ fn check_impossible_end() {
   panic("an impossible end is met")
 }
 
-// Its few steps each try millions of moves, but lead to only thousands of positions. So nothing
-// should be spent on the steps that it never takes.
-fn check_early_death() {
-  steps = List.filled_by(5000, at => Step { size: -5000 - at })
-  rules = Rules { steps, length: 20_000_000, start: 16_000, lower: :fixed(0), end: :exactly(0) }
-  _ = count_within(50, rules) catch DiedOut(died) {
-    if died.step != 4 { panic("the stock runs out at the wrong step") }
-    return
-  }
-
-  panic("a stock that runs out has a path")
-}
-
 fn main() {
   check_strict_end(3650, 100, 1.34137e-23)
   check_strict_end(7300, 350, 1.28620e-52)
   check_falling_checkpoint()
   check_impossible_end()
-  check_early_death()
 }
