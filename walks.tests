@@ -1,7 +1,7 @@
 import random
 
 import ./tests/answers { chance_of, paths_of, total_of }
-import ./tests/samples { coin, weighted }
+import ./tests/samples { coin, plain, weighted }
 
 fn stock_level(length: Int) -> Rules {
   steps: List<Step> = [Step { size: -1, weight: 3 }, Step { size: 2, weight: 1 }]
@@ -60,6 +60,17 @@ test "positions may be far apart, and at the ends of an Int" {
 test "bad rules and impossible rules fail differently" {
   expect Sampler(coin(-1)) fails BadRules.bad_length(-1)
   expect Sampler(Rules { ..coin(4), end: :exactly(1) }) fails DiedOut { step: 4, hopeless_at: none }
+}
+
+test "limits that cross aren't bad rules, and the walks die out there" {
+  rules = Rules {
+    steps: plain([-1, 0, 1]),
+    length: 4,
+    lower: :moving([0, 0, 1, 2, 0]),
+    upper: :moving([3, 3, 3, 1, 3]),
+  }
+
+  expect Sampler(rules) fails DiedOut { step: 3, hopeless_at: none }
 }
 
 test "a stock that soon runs out is told so, however long it was asked to last" {
@@ -146,6 +157,14 @@ test "a seed keeps its paths from one version to the next, even in a long walk" 
   second = sampler.draw(edit rng)
   expect first.chunks(30).map(month => month[0]) == [3, 9, 6, 9, 3, 9, 15, 3, 6, 6, 12, 6, 3]
   expect first.sum() == 2703 and second.sum() == 2913
+}
+
+test "a seed keeps its path to a strict end" {
+  steps = weighted([(0, 98), (1, 1), (5, 1)])
+  sampler = Sampler(Rules { steps, length: 3650, end: :exactly(10) })
+  rises = [1265, 1534, 1777, 2247, 2532, 2630, 2847, 3382, 3445, 3605]
+  var rng = random.new(1)
+  expect sampler.draw(edit rng) == List.filled_by(3651, step => rises.count(rise => rise <= step))
 }
 
 test "neither a tie nor the first lead is a lead change" {

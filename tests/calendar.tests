@@ -78,6 +78,12 @@ test "a repeated size has its tickets at the first place where it has weight" {
   for ticket, position in [-1, -1, 1] { expect sampler.path_for(nat(ticket)) == [0, position] }
 }
 
+test "sizes may be repeated both in the usual list and on top" {
+  extras = weighted([(0, 0), (1, 1), (0, 1), (1, 1)])
+  rules = Rules { steps: plain([1, 0, 1]), periods: [on_top(extras)], length: 1 }
+  expect paths_of(rules) == [[0, 2], [0, 2], [0, 2], [0, 2], [0, 1], [0, 1], [0, 1], [0, 1], [0, 0]]
+}
+
 test "a day's sales and a delivery are one move, and the limits see only where it ends" {
   rules = Rules {
     steps: weighted([(-2, 1), (-1, 3)]),

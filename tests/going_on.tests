@@ -3,7 +3,8 @@
 import random
 import walks { Checkpoint, DiedOut, Rules, Sampler, Step }
 
-import ./samples { on_top, plain, returning_coin, shop, turns }
+import ./answers { chance_of, paths_of, total_of }
+import ./samples { coin, on_top, plain, returning_coin, shop, turns }
 
 // Whether just these rests are drawn, each about as often as its weight says. The margin is at
 // least four standard deviations.
@@ -127,12 +128,46 @@ test "the README's shop goes on as it says" {
 }
 
 test "positions may be hopeless before their walks die out" {
-  coin = returning_coin(4)
-  expect failure_of(coin, [1]) == DiedOut { step: 0, hopeless_at: 0 }
-  expect failure_of(coin, [0, 1, 5]) == DiedOut { step: 2, hopeless_at: 2 }
-  expect failure_of(coin, [0, 1, 2, 3]) == DiedOut { step: 4, hopeless_at: 3 }
-  expect failure_of(coin, [0, 1, 2, 3, 7]) == DiedOut { step: 4, hopeless_at: 3 }
-  expect failure_of(coin, [0, 1, 0, 1, 0, 1]) == DiedOut { step: 5, hopeless_at: 5 }
+  rules = returning_coin(4)
+  expect failure_of(rules, [1]) == DiedOut { step: 0, hopeless_at: 0 }
+  expect failure_of(rules, [0, 1, 5]) == DiedOut { step: 2, hopeless_at: 2 }
+  expect failure_of(rules, [0, 1, 2, 3]) == DiedOut { step: 4, hopeless_at: 3 }
+  expect failure_of(rules, [0, 1, 2, 3, 7]) == DiedOut { step: 4, hopeless_at: 3 }
+  expect failure_of(rules, [0, 1, 0, 1, 0, 1]) == DiedOut { step: 5, hopeless_at: 5 }
+}
+
+test "too many positions may be hopeless before the last step" {
+  expect failure_of(returning_coin(4), [0, 1, 2, 3, 2, 1]) == DiedOut { step: 4, hopeless_at: 3 }
+}
+
+test "positions are hopeless once the lead changes are out of reach" (seed: u64) {
+  rules = Rules { ..coin(7), lead_changes: 2 }
+  expect total_of(rules) == "14" and chance_of(rules) == "7/64"
+  expect failure_of(rules, [0, 1, 2, 3, 4]) == DiedOut { step: 7, hopeless_at: 3 }
+
+  var rng = random.new(seed)
+  expect Sampler(rules).draw_from([0, 1, 2, 1, 0, -1], edit rng) == [0, 1, 2, 1, 0, -1, 0, 1]
+}
+
+test "positions are hopeless once the peak is out of reach" (seed: u64) {
+  rules = Rules { ..coin(8), peak: 3, end: :at_most(0) }
+  expect chance_of(rules) == "1/32"
+  expect failure_of(rules, [0, 1, 2, 1, 0, 1]) == DiedOut { step: 8, hopeless_at: 4 }
+
+  var rng = random.new(seed)
+  expect Sampler(rules).draw_from([0, 1, 0, 1], edit rng) == [0, 1, 0, 1, 2, 3, 2, 1, 0]
+}
+
+test "the shop's stock is hopeless once it can't last until Sunday" {
+  expect failure_of(shop(), [2, 6, 4, 2, 1]) == DiedOut { step: 6, hopeless_at: 3 }
+}
+
+test "positions are hopeless once a later limit is out of reach" {
+  rules = Rules { steps: plain([0, 1, 2]), length: 4, lower: :moving([0, 0, 0, 0, 7]) }
+  expect chance_of(rules) == "5/81"
+  expect paths_of(rules)
+    == [[0, 1, 3, 5, 7], [0, 2, 3, 5, 7], [0, 2, 4, 5, 7], [0, 2, 4, 6, 7], [0, 2, 4, 6, 8]]
+  expect failure_of(rules, [0, 0, 2]) == DiedOut { step: 4, hopeless_at: 1 }
 }
 
 fn spending(days: Int) -> List<Int> { List.filled_by(days + 1, day => 3 * day) }
