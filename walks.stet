@@ -19,7 +19,7 @@ import ./src/picks { Pick, is_picked }
 import ./src/proofs/bounds { weight_is_bounded }
 import ./src/reach
 import ./src/rules as request
-import ./src/tickets { holder, holder_from, some_path_has_a_ticket }
+import ./src/tickets { holder, holder_from, some_finish_has_a_ticket }
 import ./src/uniform
 
 pub type Rules = request.Rules
@@ -56,7 +56,7 @@ pub fn Sampler.new(rules: Rules) -> Sampler fails BadRules | DiedOut {
   claim terminates
 
   counts = Counts(Course(rules))
-  proof some_path_has_a_ticket(rules)
+  proof some_finish_has_a_ticket(rules, [rules.start])
   Sampler { counts }
 }
 

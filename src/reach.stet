@@ -3,7 +3,9 @@
 part proofs/reach
 
 import ./corridor { Corridor, cost_in_states }
-import ./course { Course, State, Window, advance_follows_path, prefix_survives, state_matches_path }
+import ./course {
+  Course, State, Window, advance_follows_path, beginning_survives, state_matches_path,
+}
 import ./listing { moves_are_listed, moves_at }
 import ./meaning {
   Walk, can_finish, can_last, can_last_from, can_pass, dies_out_at, dies_out_from, extended,

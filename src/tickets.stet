@@ -85,14 +85,3 @@ pub proof fn some_ticket_has_a_finish(rules: Rules, so_far: [Int]) {
     }
   }
 }
-
-pub proof fn some_path_has_a_ticket(rules: Rules) {
-  require is_valid(rules), can_last(rules, rules.length)
-  claim qualifying_weight(rules) > 0
-
-  prove every walk: Walk {
-    if qualifies(rules, walk.positions) { qualifying_weight(rules) > 0 }
-  } by {
-    tickets_are_fair(rules, walk.positions)
-  }
-}

@@ -39,9 +39,12 @@ pub proof fn state_matches_path(course: Course, path: [Int]) {
   }
 }
 
-pub proof fn prefix_survives(rules: Rules, path: [Int]) {
-  require survives(rules, path), path.size > 1
-  claim survives(rules, path[..path.size - 1])
+pub proof fn beginning_survives(rules: Rules, path: [Int], size: Int) {
+  require survives(rules, path), 1 <= size <= path.size
+  decreases path.size - size
+  claim survives(rules, path[..size])
+
+  if size < path.size { beginning_survives(rules, path, size + 1) }
 }
 
 // `next_state` gives the state of the path with one more move.

@@ -30,18 +30,9 @@ proof fn start_decides(course: Course) {
     if lasts(rules, [], 0, walk.positions) { walk.positions == [rules.start] }
   }
 
-  if course.start() is some(start) {
-    reaches(course, [], Walk { positions: [rules.start] }, start)
-  }
+  if course.start() is not none { walk_lasts(rules, [], Walk { positions: [rules.start] }) }
 
   dead_stay_dead(rules, [], 0, rules.length)
-}
-
-proof fn reaches(course: Course, so_far: [Int], walk: Walk, state: State) {
-  require survives(course.rules, walk.positions), keeps_to(walk.positions, so_far)
-  require course.state_after(walk.positions) == some(state)
-  claim is_reached(course, so_far, walk.positions.size - 1, state)
-  claim can_last_from(course.rules, so_far, walk.positions.size - 1)
 }
 
 proof fn walk_lasts(rules: Rules, so_far: [Int], walk: Walk) {
@@ -59,7 +50,7 @@ proof fn dead_stay_dead(rules: Rules, so_far: [Int], time: Int, later: Int) {
     prove every walk: Walk {
       if lasts(rules, so_far, time + 1, walk.positions) { can_last_from(rules, so_far, time) }
     } by {
-      prefix_survives(rules, walk.positions)
+      beginning_survives(rules, walk.positions, time + 1)
       walk_lasts(rules, so_far, Walk { positions: walk.positions[..time + 1] })
     }
   }
@@ -126,7 +117,7 @@ proof fn survivor_is_listed(
   state_matches_path(course, path)
   time = path.size - 1
   before = Walk { positions: path[..time] }
-  prefix_survives(course.rules, path)
+  beginning_survives(course.rules, path, time)
   prove lasts(course.rules, so_far, time - 1, before.positions)
   state_matches_path(course, before.positions)
   moves_are_listed(course.rules, time, path[time] - path[time - 1])
@@ -210,14 +201,6 @@ proof fn path_is_listed(course: Course, layers: [List<State>], walk: Walk, time:
     prove can_pass(course.rules, time, path[time])
     prove keeps_paths(course, time - 1, layers[time - 1], layers[time])
   }
-}
-
-proof fn beginning_survives(rules: Rules, path: [Int], size: Int) {
-  require survives(rules, path), 1 <= size <= path.size
-  decreases path.size - size
-  claim survives(rules, path[..size])
-
-  if size < path.size { beginning_survives(rules, path, size + 1) }
 }
 
 proof fn empty_corridor_has_no_path(course: Course, corridor: Corridor, layers: [List<State>]) {
