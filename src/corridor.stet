@@ -4,7 +4,8 @@ part proofs/corridor
 
 import ./course { Course, Window }
 import ./listing {
-  are_between, moves_are_listed, moves_at, moves_under, sums_are_between, usable, usable_is_within,
+  are_between, moves_are_listed, moves_at, moves_under, sums_are_between, distinct_moves,
+  usable_is_within,
 }
 import ./meaning {
   Walk, allows, can_pass, covers, is_valid, is_valid_period, qualifies, times_covered,
@@ -98,7 +99,7 @@ fn spans_of(rules: Rules) -> List<Span> {
       moves = moves_under(rules.steps, rules.periods[..index], time + 1)
       sums_are_between(
         moves,
-        usable(period.steps),
+        distinct_moves(period.steps),
         before[time].least,
         before[time].most,
         own.least,

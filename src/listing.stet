@@ -32,15 +32,15 @@ pub proof fn moves_are_listed(rules: Rules, step: Int, size: Int) {
 pub spec fn moves_under(usual: [Step], periods: [Period], step: Int) -> [SpecMove] {
   claim have_weights(result) and all_differ(result)
 
-  period = periods.last() else return usable(usual)
+  period = periods.last() else return distinct_moves(usual)
   before = moves_under(usual, periods[..periods.size - 1], step)
   if covers(period, step) { changed_by(period, before) } else { before }
 }
 
 pub spec fn changed_by(period: Period, moves: [SpecMove]) -> [SpecMove] {
   match period.kind {
-    :instead => usable(period.steps)
-    :on_top => sums(moves, usable(period.steps))
+    :instead => distinct_moves(period.steps)
+    :on_top => sums(moves, distinct_moves(period.steps))
   }
 }
 
@@ -71,11 +71,11 @@ pub spec fn with_move(found: [SpecMove], move: SpecMove) -> [SpecMove] {
 }
 
 // Each different size, at the first place where it has some weight, with its weights added up.
-pub spec fn usable(steps: [Step]) -> [SpecMove] {
+pub spec fn distinct_moves(steps: [Step]) -> [SpecMove] {
   claim have_weights(result) and all_differ(result)
 
   last = steps.last() else return []
-  before = usable(steps[..steps.size - 1])
+  before = distinct_moves(steps[..steps.size - 1])
   if last.weight > 0 {
     with_move(before, SpecMove { size: last.size, weight: last.weight })
   } else {

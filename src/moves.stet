@@ -2,7 +2,7 @@
 
 import big { Nat }
 
-import ./listing { SpecMove, are_between, sums, usable, with_sums }
+import ./listing { SpecMove, are_between, sums, distinct_moves, with_sums }
 import ./rules { Step }
 
 // A move may be too large for an Int, and still go from one Int to another. This has room for a
@@ -18,11 +18,11 @@ pub spec fn exact(moves: [Move]) -> [SpecMove] { moves.map(move => move.exact())
 // Returns a move for each different size that has some weight, with the total of its weights.
 // They're in the order that the sizes first have weight.
 pub fn joined(steps: [Step]) -> List<Move> {
-  claim exact(result) == usable(steps)
+  claim exact(result) == distinct_moves(steps)
 
   var weights = Map<Distance, Nat>()
   for done, step in steps {
-    invariant entries(weights) == usable(steps[..done])
+    invariant entries(weights) == distinct_moves(steps[..done])
 
     if step.weight <= 0 { continue }
 

@@ -5,7 +5,7 @@ part proofs/schedule
 import big { Nat }
 
 import ./listing {
-  SpecMove, are_between, changed_by, moves_at, moves_under, sums_are_between, usable,
+  SpecMove, are_between, changed_by, moves_at, moves_under, sums_are_between, distinct_moves,
   usable_is_between,
 }
 import ./meaning { covers, is_valid, overall_weight, weight_between }

@@ -2,12 +2,12 @@
 
 part of listing
 
-proof fn usable_has_weights(steps: [Step], size: Int) {
+proof fn distinct_moves_have_weights(steps: [Step], size: Int) {
   require every step in steps { step.weight >= 0 }
   decreases steps.size
-  claim listed_weight(usable(steps), size) == size_weight(steps, size)
+  claim listed_weight(distinct_moves(steps), size) == size_weight(steps, size)
 
-  if steps.size > 0 { usable_has_weights(steps[..steps.size - 1], size) }
+  if steps.size > 0 { distinct_moves_have_weights(steps[..steps.size - 1], size) }
 }
 
 proof fn with_sums_adds(found: [SpecMove], moves: [SpecMove], extra: SpecMove, size: Int) {
@@ -37,7 +37,7 @@ proof fn sums_have_weights(moves: [SpecMove], extras: [SpecMove], size: Int) {
 proof fn joining_keeps_sums(moves: [SpecMove], extras: [Step], size: Int) {
   require every extra in extras { extra.weight >= 0 }
   decreases extras.size
-  claim usable(extras).sum(extra => extra.weight * listed_weight(moves, size - extra.size))
+  claim distinct_moves(extras).sum(extra => extra.weight * listed_weight(moves, size - extra.size))
     == extras.sum(extra => extra.weight * listed_weight(moves, size - extra.size))
 
   if extras.size > 0 { joining_keeps_sums(moves, extras[..extras.size - 1], size) }
@@ -54,8 +54,8 @@ proof fn periods_give_weights(usual: [Step], periods: [Period], step: Int, size:
     earlier = periods[..periods.size - 1]
     before = moves_under(usual, earlier, step)
     periods_give_weights(usual, earlier, step, size)
-    usable_has_weights(period.steps, size)
-    sums_have_weights(before, usable(period.steps), size)
+    distinct_moves_have_weights(period.steps, size)
+    sums_have_weights(before, distinct_moves(period.steps), size)
     joining_keeps_sums(before, period.steps, size)
     prove every extra in period.steps {
       listed_weight(before, size - extra.size)
@@ -72,7 +72,7 @@ pub spec fn are_between(moves: [SpecMove], low: Int, high: Int) -> Bool {
 
 pub proof fn usable_is_between(steps: [Step]) {
   decreases steps.size
-  claim are_between(usable(steps), -longest(steps, -1), longest(steps, 1))
+  claim are_between(distinct_moves(steps), -longest(steps, -1), longest(steps, 1))
 
   if steps.size > 0 { usable_is_between(steps[..steps.size - 1]) }
 }
@@ -83,7 +83,7 @@ pub proof fn usable_is_within(steps: [Step], low: Int, high: Int) {
   }
 
   decreases steps.size
-  claim are_between(usable(steps), low, high)
+  claim are_between(distinct_moves(steps), low, high)
 
   if steps.size > 0 { usable_is_within(steps[..steps.size - 1], low, high) }
 }

@@ -1,7 +1,7 @@
 // Why the cautious rule for overflow keeps every walk within an Int.
 
 import ../listing {
-  are_between, moves_are_listed, moves_under, sums_are_between, usable, usable_is_between,
+  are_between, moves_are_listed, moves_under, sums_are_between, distinct_moves, usable_is_between,
 }
 import ../meaning { covers, farthest, fits_int, is_valid, is_walk, longest }
 import ../rules { Period, Rules, Step }
@@ -50,7 +50,7 @@ proof fn moves_are_within_gain(usual: [Step], periods: [Period], step: Int) {
     (least, most) = (-longest(period.steps, -1), longest(period.steps, 1))
     sums_are_between(
       moves_under(usual, earlier, step),
-      usable(period.steps),
+      distinct_moves(period.steps),
       low,
       high,
       least,

@@ -3,14 +3,16 @@
 part of schedule
 
 spec fn Sizes.are_from(self, rules: Rules) -> Bool {
-  exact(@usual) == usable(rules.steps)
+  exact(@usual) == distinct_moves(rules.steps)
     and @periods.size == rules.periods.size
-    and every index, moves in @periods { exact(moves) == usable(rules.periods[index].steps) }
+    and every index, moves in @periods {
+      exact(moves) == distinct_moves(rules.periods[index].steps)
+    }
 }
 
 // The moves that are left once each of these periods has applied to the usual sizes.
 spec fn applied(rules: Rules, indexes: [Int]) -> [SpecMove] {
-  index = indexes.last() else return usable(rules.steps)
+  index = indexes.last() else return distinct_moves(rules.steps)
   period = rules.periods.get(index) else return []
   changed_by(period, applied(rules, indexes[..indexes.size - 1]))
 }
@@ -28,7 +30,7 @@ proof fn applied_is_between(rules: Rules, indexes: [Int]) {
     applied_is_between(rules, earlier)
     sums_are_between(
       applied(rules, earlier),
-      usable(period.steps),
+      distinct_moves(period.steps),
       (1 << 63) - most,
       most - (1 << 63),
       -(1 << 63),
