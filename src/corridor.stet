@@ -4,22 +4,18 @@ part proofs/corridor
 
 import ./course { Course, Window }
 import ./listing {
-  are_between, moves_are_listed, moves_at, moves_under, sums_are_between, distinct_moves,
-  usable_is_within,
+  are_between, distinct_moves, moves_are_listed, moves_at, moves_under, sums_are_between,
 }
 import ./meaning {
   Walk, allows, can_pass, covers, is_valid, is_valid_period, qualifies, times_covered,
 }
-import ./moves { Distance }
 import ./proofs/room { walk_fits }
-import ./rules { Period, Rules, Step, covered_by_strides }
+import ./rules { Period, Rules, covered_by_strides }
+import ./span { Span, most_periods, move_limit, span_of }
 
 // For the start and each step, a window that no qualifying path is outside of. A position that's
 // inside may still have no way to finish. It has no windows while it's open.
 pub type Corridor { windows: List<Window> }
-
-// The smallest and the largest move at a step.
-data Span { least: Distance, most: Distance }
 
 // Whether every path that qualifies stays inside.
 pub spec fn Corridor.suits(self, rules: Rules) -> Bool {
@@ -80,15 +76,14 @@ fn spans_of(rules: Rules) -> List<Span> {
   proved require is_valid(rules)
   claim are_spans(rules, rules.periods.size, result)
 
-  usual = span_of(rules.steps)
-  proof usable_is_within(rules.steps, usual.least, usual.most)
-  var spans = List.filled(rules.length, usual)
+  var spans = List.filled(rules.length, span_of(rules.steps))
   for index, period in rules.periods {
-    invariant are_spans(rules, index, spans) and are_short(spans, index)
+    invariant are_spans(rules, index, spans)
+    invariant every span in spans { span.is_within(move_limit(index)) }
 
     own = span_of(period.steps)
     spec before = spans
-    apply_period(period, own, edit spans)
+    change_spans(period, own, edit spans)
     prove every time, span in spans {
       are_between(
         moves_under(rules.steps, rules.periods[..index + 1], time + 1),
@@ -111,8 +106,10 @@ fn spans_of(rules: Rules) -> List<Span> {
   spans
 }
 
-fn apply_period(period: Period, own: Span, edit spans: List<Span>) {
-  proved require is_valid_period(period) and are_short([own], 0) and are_short(spans, 1 << 56)
+// Changes the span of each step that a period covers. `own` is the span of the period's sizes.
+fn change_spans(period: Period, own: Span, edit spans: List<Span>) {
+  proved require is_valid_period(period) and own.is_within(move_limit(0))
+  proved require every span in spans { span.is_within(move_limit(most_periods - 1)) }
   claim spans.size == old spans.size
   claim every time, span in spans {
     if covers(period, time + 1) {
@@ -138,17 +135,4 @@ fn apply_period(period: Period, own: Span, edit spans: List<Span>) {
       :on_top => Span { least: span.least + own.least, most: span.most + own.most }
     }
   }
-}
-
-fn span_of(steps: [Step]) -> Span {
-  claim result.has_sizes(steps) and are_short([result], 0)
-
-  var least = Int.max_value(), most = Int.min_value()
-  for step in steps {
-    if step.weight > 0 {
-      (least, most) = (min(least, step.size), max(most, step.size))
-    }
-  }
-
-  Span { least, most }
 }

@@ -83,6 +83,9 @@ pub spec fn farthest(usual: [Step], periods: [Period], time: Int, direction: Int
 pub spec fn longest(steps: [Step], direction: Int) -> Int {
   claim result >= 0
   claim if direction == 1 or direction == -1 { result <= 1 << 63 }
+  claim every step in steps {
+    if step.weight > 0 { direction * step.size <= result }
+  }
 
   step = steps.last() else return 0
   others = longest(steps[..steps.size - 1], direction)

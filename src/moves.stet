@@ -2,12 +2,11 @@
 
 import big { Nat }
 
-import ./listing { SpecMove, are_between, sums, distinct_moves, with_sums }
+import ./listing {
+  SpecMove, are_between, distinct_moves, distinct_moves_are_between, sums, with_sums,
+}
 import ./rules { Step }
-
-// A move may be too large for an Int, and still go from one Int to another. This has room for a
-// size from each period, however many there are.
-pub type Distance = i128 where -(1 << 120) <= it <= 1 << 120
+import ./span { Distance, most_periods, move_limit }
 
 pub data Move { size: Distance, weight: Nat }
 
@@ -15,11 +14,16 @@ pub spec fn Move.exact(self) -> SpecMove { SpecMove { size: @size, weight: @weig
 
 pub spec fn exact(moves: [Move]) -> [SpecMove] { moves.map(move => move.exact()) }
 
+pub spec fn are_within(moves: [Move], limit: Int) -> Bool {
+  are_between(exact(moves), -limit, limit)
+}
+
 // Returns a move for each different size that has some weight, with the total of its weights.
 // They're in the order that the sizes first have weight.
 pub fn joined(steps: [Step]) -> List<Move> {
-  claim exact(result) == distinct_moves(steps)
+  claim exact(result) == distinct_moves(steps) and are_within(result, move_limit(0))
 
+  proof distinct_moves_are_between(steps, -move_limit(0), move_limit(0))
   var weights = Map<Distance, Nat>()
   for done, step in steps {
     invariant entries(weights) == distinct_moves(steps[..done])
@@ -36,8 +40,8 @@ pub fn joined(steps: [Step]) -> List<Move> {
 // Returns each different sum of a move and an extra one, with the total weight of the pairs that
 // make it. Joining them here keeps the next period's work to the number of different moves.
 pub fn stacked(moves: [Move], extras: [Move]) -> List<Move> {
-  proved require are_between(exact(moves), -(1 << 119), 1 << 119)
-  proved require are_between(exact(extras), -(1 << 63), 1 << 63)
+  proved require are_within(moves, move_limit(most_periods - 1))
+  proved require are_within(extras, move_limit(0))
   claim exact(result) == sums(exact(moves), exact(extras))
 
   var weights = Map<Distance, Nat>()

@@ -8,6 +8,7 @@ import ./meaning {
   farthest, fits_int, has_fault, has_period_fault, is_valid, is_valid_period, is_within_int,
   longest, times_covered,
 }
+import ./span { span_of }
 
 // A move that a walk may make. An unconstrained walk makes it with a chance of its weight over the
 // total of the weights, so a step of weight 0 is never taken.
@@ -156,33 +157,22 @@ fn Rules.first_overflow(self) -> Int? {
       and not is_within_int(self, @periods[..index + 1])
   }
 
-  var high = @start + i128(@length) * longest_step(@steps, 1)
-  var low = @start - i128(@length) * longest_step(@steps, -1)
+  usual = span_of(@steps)
+  var high = @start + i128(@length) * usual.rise()
+  var low = @start - i128(@length) * usual.fall()
   for index, period in @periods {
     invariant high == @start + farthest(@steps, @periods[..index], @length, 1) and fits_int(high)
     invariant low == @start - farthest(@steps, @periods[..index], @length, -1) and fits_int(low)
 
     proof periods_add_distance(self, index + 1, 1)
     proof periods_add_distance(self, index + 1, -1)
-    times = period.count_covered(@length)
-    high += times * longest_step(period.steps, 1)
-    low -= times * longest_step(period.steps, -1)
+    (times, span) = (period.count_covered(@length), span_of(period.steps))
+    high += times * span.rise()
+    low -= times * span.fall()
     if Int.of(high) is none or Int.of(low) is none { return index }
   }
 
   none
-}
-
-// Returns how far one of these steps can go up, if `direction` is 1, or down, if it's -1.
-fn longest_step(steps: [Step], direction: Int) -> i128 {
-  claim result == longest(steps, direction)
-
-  var found: i128 = 0
-  for step in steps {
-    if step.weight > 0 { found = max(found, i128(direction) * step.size) }
-  }
-
-  found
 }
 
 // Returns how many steps it covers, in a walk of this length.

@@ -4,13 +4,11 @@ part proofs/schedule
 
 import big { Nat }
 
-import ./listing {
-  SpecMove, are_between, changed_by, moves_at, moves_under, sums_are_between, distinct_moves,
-  usable_is_between,
-}
+import ./listing { SpecMove, changed_by, distinct_moves, moves_at, moves_under, sums_are_between }
 import ./meaning { covers, is_valid, overall_weight, weight_between }
-import ./moves { Move, exact, joined, stacked, total_weight }
-import ./rules { Period, Rules }
+import ./moves { Move, are_within, exact, joined, stacked, total_weight }
+import ./rules { Period, Rules, Step }
+import ./span { move_limit }
 
 // The moves at the first few steps. It grows only as walks get further, since they may die out long
 // before their length. Steps that have the same periods in effect share one list, which `known`
@@ -117,10 +115,11 @@ fn apply_periods(rules: Rules, sizes: Sizes, indexes: [Int]) -> List<Move> {
 
   var moves = sizes.usual
   for at, index in indexes {
-    invariant exact(moves) == applied(rules, indexes[..at])
+    invariant exact(moves) == applied(rules, indexes[..at]) and are_within(moves, move_limit(at))
 
-    proof applied_is_between(rules, indexes[..at])
-    proof usable_is_between(rules.periods[index].steps)
+    spec so_far = move_limit(at)
+    spec more = move_limit(0)
+    proof sums_are_between(exact(moves), exact(sizes.periods[index]), -so_far, so_far, -more, more)
     moves = match rules.periods[index].kind {
       :instead => sizes.periods[index]
       :on_top => stacked(moves, sizes.periods[index])

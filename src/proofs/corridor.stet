@@ -16,19 +16,6 @@ spec fn are_spans(rules: Rules, count: Int, spans: [Span]) -> Bool {
   }
 }
 
-// Each period lengthens a move by an Int at most.
-spec fn are_short(spans: [Span], periods: Int) -> Bool {
-  every span in spans {
-    span.least.abs() <= (periods + 1) * (1 << 63) and span.most.abs() <= (periods + 1) * (1 << 63)
-  }
-}
-
-spec fn Span.has_sizes(self, steps: [Step]) -> Bool {
-  every step in steps {
-    if step.weight > 0 { @least <= step.size <= @most }
-  }
-}
-
 // Whether `after` is what a period, whose sizes span `own`, makes of a step's span.
 spec fn is_changed(period: Period, own: Span, before: Span, after: Span) -> Bool {
   match period.kind {

@@ -70,14 +70,7 @@ pub spec fn are_between(moves: [SpecMove], low: Int, high: Int) -> Bool {
   every move in moves { low <= move.size <= high }
 }
 
-pub proof fn usable_is_between(steps: [Step]) {
-  decreases steps.size
-  claim are_between(distinct_moves(steps), -longest(steps, -1), longest(steps, 1))
-
-  if steps.size > 0 { usable_is_between(steps[..steps.size - 1]) }
-}
-
-pub proof fn usable_is_within(steps: [Step], low: Int, high: Int) {
+pub proof fn distinct_moves_are_between(steps: [Step], low: Int, high: Int) {
   require every step in steps {
     if step.weight > 0 { low <= step.size <= high }
   }
@@ -85,7 +78,9 @@ pub proof fn usable_is_within(steps: [Step], low: Int, high: Int) {
   decreases steps.size
   claim are_between(distinct_moves(steps), low, high)
 
-  if steps.size > 0 { usable_is_within(steps[..steps.size - 1], low, high) }
+  if steps.size > 0 {
+    distinct_moves_are_between(steps[..steps.size - 1], low, high)
+  }
 }
 
 proof fn with_sums_is_between(

@@ -1,7 +1,8 @@
 // Why the cautious rule for overflow keeps every walk within an Int.
 
 import ../listing {
-  are_between, moves_are_listed, moves_under, sums_are_between, distinct_moves, usable_is_between,
+  are_between, distinct_moves, distinct_moves_are_between, moves_are_listed, moves_under,
+  sums_are_between,
 }
 import ../meaning { covers, farthest, fits_int, is_valid, is_walk, longest }
 import ../rules { Period, Rules, Step }
@@ -42,12 +43,13 @@ proof fn moves_are_within_gain(usual: [Step], periods: [Period], step: Int) {
     gain(usual, periods, step, 1),
   )
 
+  distinct_moves_are_between(usual, -longest(usual, -1), longest(usual, 1))
   if periods.last() is some(period) {
     earlier = periods[..periods.size - 1]
     moves_are_within_gain(usual, earlier, step)
-    usable_is_between(period.steps)
     (low, high) = (-gain(usual, earlier, step, -1), gain(usual, earlier, step, 1))
     (least, most) = (-longest(period.steps, -1), longest(period.steps, 1))
+    distinct_moves_are_between(period.steps, least, most)
     sums_are_between(
       moves_under(usual, earlier, step),
       distinct_moves(period.steps),

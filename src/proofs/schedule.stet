@@ -3,11 +3,13 @@
 part of schedule
 
 spec fn Sizes.are_from(self, rules: Rules) -> Bool {
-  exact(@usual) == distinct_moves(rules.steps)
+  are_joined(@usual, rules.steps)
     and @periods.size == rules.periods.size
-    and every index, moves in @periods {
-      exact(moves) == distinct_moves(rules.periods[index].steps)
-    }
+    and every index, moves in @periods { are_joined(moves, rules.periods[index].steps) }
+}
+
+spec fn are_joined(moves: [Move], steps: [Step]) -> Bool {
+  exact(moves) == distinct_moves(steps) and are_within(moves, move_limit(0))
 }
 
 // The moves that are left once each of these periods has applied to the usual sizes.
@@ -15,28 +17,6 @@ spec fn applied(rules: Rules, indexes: [Int]) -> [SpecMove] {
   index = indexes.last() else return distinct_moves(rules.steps)
   period = rules.periods.get(index) else return []
   changed_by(period, applied(rules, indexes[..indexes.size - 1]))
-}
-
-// Each period lengthens a move by an Int at most.
-proof fn applied_is_between(rules: Rules, indexes: [Int]) {
-  decreases indexes.size
-
-  spec most = (indexes.size + 1) * (1 << 63)
-  claim are_between(applied(rules, indexes), -most, most)
-
-  usable_is_between(rules.steps)
-  if indexes.last() is some(index) and rules.periods.get(index) is some(period) {
-    earlier = indexes[..indexes.size - 1]
-    applied_is_between(rules, earlier)
-    sums_are_between(
-      applied(rules, earlier),
-      distinct_moves(period.steps),
-      (1 << 63) - most,
-      most - (1 << 63),
-      -(1 << 63),
-      1 << 63,
-    )
-  }
 }
 
 proof fn equal_totals_make_a_power(rules: Rules, from: Int, to: Int) {
