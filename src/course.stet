@@ -25,6 +25,8 @@ pub data State {
 // The positions from `low` to `high`. There are none if `low` is the greater.
 pub data Window { low: Int = Int.min_value(), high: Int = Int.max_value() }
 
+pub fn Window.has(self, position: i128) -> Bool { @low <= position <= @high }
+
 // Valid rules, with the checkpoints at each step folded into one window. Only a step that has some
 // is listed, since the walks may die out long before their length.
 pub type Course { pub readonly rules: Rules, checkpoints: Map<Int, Window> }
@@ -84,8 +86,7 @@ fn Course.arrive(self, time: Int, before: State, position: i128) -> State? {
   require 0 <= time <= @rules.length
   claim never panics
 
-  window = @window_at(time)
-  if not window.low <= position <= window.high { return none }
+  if not @window_at(time).has(position) { return none }
 
   var state = State { ..before, position: Int(position) }
   if @rules.lead_changes is some(wanted) {

@@ -39,7 +39,9 @@ DiedOut is Shown {
 pub data Reach { states: List<List<State>>, schedule: Schedule }
 
 // The positions that a search looks at.
-type Zone = anywhere | inside(Window) | outside(Window)
+type Zone = inside(Window) | outside(Window)
+
+const everywhere: Zone = :inside(Window {})
 
 pub fn explore(course: Course) -> Reach fails DiedOut {
   claim succeeds == can_last(course.rules, course.rules.length)
@@ -114,9 +116,9 @@ fn next_layer(
   if corridor.is_open() {
     var found = Set<State>()
     for at, state in states {
-      invariant are_successors(course, time, states[..at], found.keys(), :anywhere)
+      invariant are_successors(course, time, states[..at], found.keys(), everywhere)
 
-      add_successors(course, time, state, moves, :anywhere, edit found)
+      add_successors(course, time, state, moves, everywhere, edit found)
       if found.size > allowance { break }
     }
 
@@ -156,7 +158,7 @@ fn last_death(
     if schedule.size() == time { schedule.add_step(course.rules) }
     moves = schedule.at(time + 1)
     spec before = strays + layer_at(layers, time)
-    strays = successors(course, time, strays, moves, :anywhere)
+    strays = successors(course, time, strays, moves, everywhere)
 
     // No walk strays where the corridor is as wide as the rules allow.
     window = corridor.at(time + 1)
@@ -246,7 +248,7 @@ pub fn dying_step(course: Course, schedule: Schedule, path: [Int], state: State)
     invariant are_live(course, path, time, states) and can_last_from(course.rules, path, time)
 
     spec before = states
-    states = successors(course, time, states, schedule.at(time + 1), :anywhere)
+    states = successors(course, time, states, schedule.at(time + 1), everywhere)
     proof successors_are_live(course, path, time, before, states)
     proof is_first_death(course.rules, path, time + 1)
     if states.is_empty() { return time + 1 }
@@ -303,9 +305,8 @@ fn add_successors(
 
 fn Zone.has(self, position: i128) -> Bool {
   match self {
-    :anywhere => true
-    :inside(window) => window.low <= position <= window.high
-    :outside(window) => not window.low <= position <= window.high
+    :inside(window) => window.has(position)
+    :outside(window) => not window.has(position)
   }
 }
 

@@ -2,8 +2,6 @@
 
 part of course
 
-pub spec fn Window.has(self, position: Int) -> Bool { @low <= position <= @high }
-
 // Whether each step's window has just the positions that meet all of its checkpoints.
 spec fn are_folded(checkpoints: [Checkpoint], windows: Map<Int, Window>) -> Bool {
   every time: Int, position: Int {

@@ -65,7 +65,7 @@ proof fn successors_are_live(
   later: [State],
 ) {
   require so_far.size <= time + 1, are_live(course, so_far, time, states)
-  require are_successors(course, time, states, later, :anywhere)
+  require are_successors(course, time, states, later, everywhere)
   claim are_live(course, so_far, time + 1, later)
   claim (later.size > 0) == can_last_from(course.rules, so_far, time + 1)
 
@@ -77,7 +77,7 @@ proof fn successors_are_live(
     survivor_is_listed(course, so_far, states, later, walk.positions)
   }
 
-  successors_are_reached(course, so_far, time, states, later, :anywhere)
+  successors_are_reached(course, so_far, time, states, later, everywhere)
 }
 
 proof fn successors_are_reached(
@@ -111,7 +111,7 @@ proof fn survivor_is_listed(
 ) {
   require survives(course.rules, path), keeps_to(path, so_far)
   require are_live(course, so_far, path.size - 2, states)
-  require are_successors(course, path.size - 2, states, later, :anywhere)
+  require are_successors(course, path.size - 2, states, later, everywhere)
   claim course.state_after(path) is some(state) and later.has(state)
 
   state_matches_path(course, path)
