@@ -11,13 +11,13 @@ import random { Rng }
 import ./src/chance
 import ./src/counts { Counts }
 import ./src/course { Course }
+import ./src/died_out
 import ./src/meaning {
   can_finish, can_last, dies_out_at, dies_out_from, finishes, has_fault, is_hopeless_at,
   weight_after, is_valid, overall_weight, qualifies, qualifying_weight,
 }
 import ./src/picks { Pick, is_picked }
 import ./src/proofs/bounds { weight_is_bounded }
-import ./src/reach
 import ./src/rules as request
 import ./src/tickets { holder, holder_from, some_finish_has_a_ticket }
 import ./src/uniform
@@ -31,7 +31,7 @@ pub type Target = request.Target
 pub type Checkpoint = request.Checkpoint
 pub type BadRules = request.BadRules
 pub type PeriodFault = request.PeriodFault
-pub type DiedOut = reach.DiedOut
+pub type DiedOut = died_out.DiedOut
 pub type Chance = chance.Chance
 
 // The paths that meet some rules, counted once so that any number of them can be drawn.

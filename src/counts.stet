@@ -5,13 +5,14 @@ part proofs/counts
 import big { Nat }
 
 import ./course { Course, State, advance_follows_path, state_matches_path }
+import ./died_out { DiedOut }
 import ./listing { SpecMove, moves_are_listed, moves_at }
 import ./meaning {
   Walk, can_finish, can_last, can_pass, dies_out_at, dies_out_from, extended, finishes,
   is_hopeless_at, qualifies, qualifying_weight, survives, weight_after, weight_through,
 }
 import ./moves { Move, exact }
-import ./reach { DiedOut, Reach, dying_step, explore, follow, follow_step, keeps_paths }
+import ./reach { Reach, dying_step, explore, follow, follow_step, keeps_paths }
 import ./rules { Rules }
 import ./schedule { Schedule }
 import ./tickets { finish, holder, holder_from, some_finish_has_a_ticket, some_ticket_has_a_finish }

@@ -6,42 +6,24 @@ import ./corridor { Corridor, cost_in_states }
 import ./course {
   Course, State, Window, advance_follows_path, beginning_survives, state_matches_path,
 }
+import ./died_out { DiedOut }
 import ./listing { moves_are_listed, moves_at }
 import ./meaning {
   Walk, can_finish, can_last, can_last_from, can_pass, dies_out_at, dies_out_from, extended,
   keeps_to, lasts, qualifies, survives,
 }
 import ./moves { Move, exact }
+import ./proofs/dying { dead_stay_dead, is_first_death, walk_lasts }
 import ./rules { Rules }
 import ./schedule { Schedule }
-
-// No path meets the rules. Every walk has broken one by the time that it has taken `step` steps,
-// and some walk had broken none before that. It's 0 if the start itself breaks a rule. If the
-// positions so far were given, this is said of just the walks that keep to them.
-pub data DiedOut {
-  step: Int,
-
-  // The first step at which the positions so far were hopeless: some qualifying path begins with
-  // those before it, and none does once it's included. It's none if the rules have no path at all.
-  hopeless_at: Int? = none,
-}
-
-DiedOut is Shown {
-  fn text(self) -> Text {
-    death = "no path meets the rules: all possibilities die out at step {@step}"
-    hopeless_at = @hopeless_at else return death
-    "{death}, and the positions so far were hopeless at step {hopeless_at}"
-  }
+import ./search {
+  add_successors, are_live, are_successors, everywhere, is_reached, successors, successors_are_live,
+  successors_are_reached,
 }
 
 // The states that a walk can be in without having broken a rule, at the start and after each step,
 // and the moves that it has at each step. States that plainly can't finish may be left out.
 pub data Reach { states: List<List<State>>, schedule: Schedule }
-
-// The positions that a search looks at.
-type Zone = inside(Window) | outside(Window)
-
-const everywhere: Zone = :inside(Window {})
 
 pub fn explore(course: Course) -> Reach fails DiedOut {
   claim succeeds == can_last(course.rules, course.rules.length)
@@ -257,59 +239,6 @@ pub fn dying_step(course: Course, schedule: Schedule, path: [Int], state: State)
   panic("a path that can't be finished dies out by the end")
 }
 
-fn successors(
-  course: Course,
-  time: Int,
-  states: [State],
-  moves: [Move],
-  zone: Zone,
-) -> List<State> {
-  require 0 <= time < course.rules.length
-  proved require exact(moves) == moves_at(course.rules, time + 1)
-  claim are_successors(course, time, states, result, zone)
-
-  var found = Set<State>()
-  for at, state in states {
-    // The prover can find this by itself, but slowly, and so would each program that imports us.
-    invariant are_successors(course, time, states[..at], found.keys(), zone)
-
-    add_successors(course, time, state, moves, zone, edit found)
-  }
-
-  found.keys()
-}
-
-fn add_successors(
-  course: Course,
-  time: Int,
-  state: State,
-  moves: [Move],
-  zone: Zone,
-  edit found: Set<State>,
-) {
-  require 0 <= time < course.rules.length
-  proved require exact(moves) == moves_at(course.rules, time + 1)
-  claim every next in old found { found.has(next) }
-  claim every next in found { (old found).has(next) or leads_to(course, time, state, next) }
-  claim every move in moves_at(course.rules, time + 1) {
-    if course.next_state(time, state, move) is some(next) and zone.has(next.position) {
-      found.has(next)
-    }
-  }
-
-  for move in moves {
-    if not zone.has(i128(state.position) + move.size) { continue }
-    if course.advance(time, state, move) is some(next) { _ = found.add(next) }
-  }
-}
-
-fn Zone.has(self, position: i128) -> Bool {
-  match self {
-    :inside(window) => window.has(position)
-    :outside(window) => not window.has(position)
-  }
-}
-
 // Whether the layers have every state that a qualifying path goes through, for as many steps as
 // they cover.
 pub spec fn are_reachable(course: Course, layers: [List<State>]) -> Bool {
@@ -328,32 +257,5 @@ pub spec fn keeps_paths(course: Course, time: Int, states: [State], later: [Stat
         later.has(next) or not can_pass(course.rules, time + 1, next.position)
       }
     }
-  }
-}
-
-// Whether a move leads to each of the later states, and they include all that are in the zone.
-spec fn are_successors(
-  course: Course,
-  time: Int,
-  states: [State],
-  later: [State],
-  zone: Zone,
-) -> Bool {
-  0 <= time < course.rules.length
-    and (every state in states {
-      every move in moves_at(course.rules, time + 1) {
-        if course.next_state(time, state, move) is some(next) and zone.has(next.position) {
-          later.has(next)
-        }
-      }
-    })
-    and every next in later {
-      any state in states { leads_to(course, time, state, next) }
-    }
-}
-
-spec fn leads_to(course: Course, time: Int, state: State, next: State) -> Bool {
-  0 <= time < course.rules.length and any move in moves_at(course.rules, time + 1) {
-    course.next_state(time, state, move) == some(next)
   }
 }
