@@ -4,7 +4,7 @@ part proofs/counts
 
 import big { Nat }
 
-import ./course { Course, State, advance_follows_path, state_matches_path }
+import ./course { Course, State, advance_follows_path, hopeful_path_survives }
 import ./died_out { DiedOut }
 import ./listing { SpecMove, moves_are_listed, moves_at }
 import ./meaning {
@@ -12,7 +12,9 @@ import ./meaning {
   is_hopeless_at, qualifies, qualifying_weight, survives, weight_after, weight_through,
 }
 import ./moves { Move, exact }
-import ./reach { Reach, dying_step, explore, follow, follow_step, keeps_paths }
+import ./reach {
+  Reach, dying_step, explore, follow, follow_step, has_hopeful_states, hopeful_states_are_listed,
+}
 import ./rules { Rules }
 import ./schedule { Schedule }
 import ./tickets { finish, holder, holder_from, some_finish_has_a_ticket, some_ticket_has_a_finish }
@@ -30,6 +32,7 @@ pub type Counts {
   claim @schedule.follows(@course.rules, @course.rules.length)
   claim are_counted(@course, @layers, 0)
   claim @course.start() is some(start) and @layers[0].has(start)
+  claim every time, layer in @layers { has_hopeful_states(@course, time, layer.keys()) }
 
 pub fn Counts.new(take course: Course) -> Counts fails DiedOut {
   claim succeeds == can_last((old course).rules, (old course).rules.length)
@@ -47,11 +50,16 @@ pub fn Counts.new(take course: Course) -> Counts fails DiedOut {
   for time in reverse 0..length {
     // The layers from `time` on are done.
     invariant are_counted(course, layers, time)
-    invariant every state in reachable[time] { layers[time].has(state) }
+    invariant every done in time..=length {
+      every state in reachable[done] { layers[done].has(state) }
+    }
 
-    prove keeps_paths(course, time, reachable[time], reachable[time + 1])
     layers[time] =
       count_layer(course, time, reachable[time], schedule.at(time + 1), layers[time + 1])
+  }
+
+  prove every time, layer in layers { has_hopeful_states(course, time, layer.keys()) } by {
+    hopeful_states_are_listed(course, reachable, time)
   }
 
   Counts { course, schedule, layers }
@@ -124,7 +132,7 @@ fn Counts.count_after(self, path: [Int], state: State) -> Nat {
   claim (result.value() > 0) == can_finish(@course.rules, path)
   claim if result.value() > 0 { @lists(path, state) }
 
-  proof survivor_is_counted(self, path)
+  proof hopeful_path_is_counted(self, Walk { positions: path })
   proof if @lists(path, state) { count_is_weight(self, path, state) }
   proof some_ticket_has_a_finish(@course.rules, path)
   proof some_finish_has_a_ticket(@course.rules, path)
@@ -144,7 +152,6 @@ fn last_layer(states: [State]) -> Layer {
 fn count_layer(course: Course, time: Int, states: [State], moves: [Move], later: Layer) -> Layer {
   require 0 <= time < course.rules.length
   proved require exact(moves) == moves_at(course.rules, time + 1)
-  proved require every state in states { has_successors(course, time, state, later) }
   claim every state in states { result.has(state) }
   claim is_counted(course, time, result, later)
 
@@ -160,7 +167,6 @@ fn count_layer(course: Course, time: Int, states: [State], moves: [Move], later:
 fn completions(course: Course, time: Int, state: State, moves: [Move], later: Layer) -> Nat {
   require 0 <= time < course.rules.length
   proved require exact(moves) == moves_at(course.rules, time + 1)
-  proved require has_successors(course, time, state, later)
   claim result.value() == exact(moves).sum(move => share(course, time, state, later, move))
 
   var total = Nat.zero()

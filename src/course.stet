@@ -4,7 +4,8 @@ part proofs/course
 
 import ./listing { SpecMove, moves_are_listed, moves_at }
 import ./meaning {
-  allows, extended, fits_int, has_fault, hits, is_valid, is_walk, lead_changes, leader, survives,
+  allows, can_finish, can_pass, extended, fits_int, has_fault, hits, is_valid, is_walk,
+  lead_changes, leader, survives,
 }
 import ./moves { Move }
 import ./proofs/room { walk_fits }

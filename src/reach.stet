@@ -4,13 +4,13 @@ part proofs/reach
 
 import ./corridor { Corridor, cost_in_states }
 import ./course {
-  Course, State, Window, advance_follows_path, beginning_survives, state_matches_path,
+  Course, State, Window, advance_follows_path, hopeful_path_survives, state_matches_path,
 }
 import ./died_out { DiedOut }
 import ./listing { moves_are_listed, moves_at }
 import ./meaning {
   Walk, can_finish, can_last, can_last_from, can_pass, dies_out_at, dies_out_from, extended,
-  keeps_to, lasts, qualifies, survives,
+  finishes, keeps_to, lasts, qualifies, survives,
 }
 import ./moves { Move, exact }
 import ./proofs/dying { dead_stay_dead, is_first_death, walk_lasts }
@@ -33,7 +33,7 @@ pub fn explore(course: Course) -> Reach fails DiedOut {
 
   claim if succeeds {
     result.states.size == course.rules.length + 1
-      and are_reachable(course, result.states)
+      and loses_no_path(course, result.states)
       and result.schedule.follows(course.rules, course.rules.length)
   }
 
@@ -241,7 +241,7 @@ pub fn dying_step(course: Course, schedule: Schedule, path: [Int], state: State)
 
 // Whether the layers have every state that a qualifying path goes through, for as many steps as
 // they cover.
-pub spec fn are_reachable(course: Course, layers: [List<State>]) -> Bool {
+pub spec fn loses_no_path(course: Course, layers: [List<State>]) -> Bool {
   1 <= layers.size <= course.rules.length + 1
     and (course.start() is some(start) and layers[0] == [start])
     and every time in 0..layers.size - 1 {
@@ -250,12 +250,21 @@ pub spec fn are_reachable(course: Course, layers: [List<State>]) -> Bool {
 }
 
 // Whether a move from these states leads to a later one, or else to where no path qualifies.
-pub spec fn keeps_paths(course: Course, time: Int, states: [State], later: [State]) -> Bool {
+spec fn keeps_paths(course: Course, time: Int, states: [State], later: [State]) -> Bool {
   0 <= time < course.rules.length and every state in states {
     every move in moves_at(course.rules, time + 1) {
       if course.next_state(time, state, move) is some(next) {
         later.has(next) or not can_pass(course.rules, time + 1, next.position)
       }
+    }
+  }
+}
+
+// Whether these include each state that a walk can be in after `time` steps, and still finish.
+pub spec fn has_hopeful_states(course: Course, time: Int, states: [State]) -> Bool {
+  every walk: Walk {
+    if walk.positions.size == time + 1 and can_finish(course.rules, walk.positions) {
+      course.state_after(walk.positions) is some(state) and states.has(state)
     }
   }
 }

@@ -14,17 +14,8 @@ spec fn are_counted(course: Course, layers: [Layer], first: Int) -> Bool {
 
 spec fn is_counted(course: Course, time: Int, layer: Layer, later: Layer) -> Bool {
   every state, count in layer {
-    has_successors(course, time, state, later)
-      and count.value()
-        == moves_at(course.rules, time + 1).sum(move => share(course, time, state, later, move))
-  }
-}
-
-spec fn has_successors(course: Course, time: Int, state: State, later: Layer) -> Bool {
-  0 <= time < course.rules.length and every move in moves_at(course.rules, time + 1) {
-    if course.next_state(time, state, move) is some(next) {
-      later.has(next) or not can_pass(course.rules, time + 1, next.position)
-    }
+    count.value()
+      == moves_at(course.rules, time + 1).sum(move => share(course, time, state, later, move))
   }
 }
 
@@ -44,14 +35,6 @@ proof fn weight_through_is_sum(rules: Rules, path: [Int], moves: [SpecMove]) {
   if moves.size > 0 { weight_through_is_sum(rules, path, moves[1..]) }
 }
 
-// A path that can be finished has broken no rule, and ends where a qualifying path passes.
-proof fn hopeful_path_survives(rules: Rules, path: [Int]) {
-  require path.size > 0
-  claim if can_finish(rules, path) {
-    survives(rules, path) and can_pass(rules, path.size - 1, path[path.size - 1])
-  }
-}
-
 // If some path qualifies, an empty list can be finished, and so can the start alone.
 proof fn start_is_hopeful(rules: Rules, path: [Int]) {
   require qualifying_weight(rules) > 0
@@ -69,30 +52,15 @@ spec fn Counts.lists(self, path: [Int], state: State) -> Bool {
     and @layers[path.size - 1].has(state)
 }
 
-// The counts have every state from which a walk can finish.
-proof fn survivor_is_counted(counts: Counts, path: [Int]) {
-  require survives(counts.course.rules, path)
-  decreases path.size
-  claim if can_finish(counts.course.rules, path) {
-    counts.course.state_after(path) is some(state) and counts.lists(path, state)
+proof fn hopeful_path_is_counted(counts: Counts, walk: Walk) {
+  require 1 <= walk.positions.size <= counts.layers.size
+  claim if can_finish(counts.course.rules, walk.positions) {
+    counts.course.state_after(walk.positions) is some(state) and counts.lists(walk.positions, state)
   }
 
-  course = counts.course
-  state_matches_path(course, path)
-  time = path.size - 1
-  if time > 0 {
-    hopeful_path_survives(course.rules, path)
-    prove every walk: Walk {
-      if finishes(course.rules, path, walk.positions) {
-        finishes(course.rules, path[..time], walk.positions)
-      }
-    }
-
-    survivor_is_counted(counts, path[..time])
-    state_matches_path(course, path[..time])
-    moves_are_listed(course.rules, time, path[time] - path[time - 1])
-    prove is_counted(course, time - 1, counts.layers[time - 1], counts.layers[time])
-  }
+  time = walk.positions.size - 1
+  hopeful_path_survives(counts.course.rules, walk.positions)
+  prove has_hopeful_states(counts.course, time, counts.layers[time].keys())
 }
 
 proof fn count_is_weight(counts: Counts, path: [Int], state: State) {
@@ -133,12 +101,11 @@ proof fn share_is_weight(counts: Counts, path: [Int], state: State, move: SpecMo
 
   course = counts.course
   time = path.size - 1
-  prove has_successors(course, time, state, counts.layers[time + 1])
   advance_follows_path(course, path, state, move)
   if course.next_state(time, state, move) is some(next) and counts.layers[time + 1].has(next) {
     count_is_weight(counts, extended(path, move), next)
   } else {
-    hopeful_path_survives(course.rules, extended(path, move))
+    hopeful_path_is_counted(counts, Walk { positions: extended(path, move) })
     some_ticket_has_a_finish(course.rules, extended(path, move))
   }
 }

@@ -45,6 +45,14 @@ pub proof fn beginning_survives(rules: Rules, path: [Int], size: Int) {
   if size < path.size { beginning_survives(rules, path, size + 1) }
 }
 
+// A path that can be finished has broken no rule, and ends where a qualifying path passes.
+pub proof fn hopeful_path_survives(rules: Rules, path: [Int]) {
+  require path.size > 0
+  claim if can_finish(rules, path) {
+    survives(rules, path) and can_pass(rules, path.size - 1, path[path.size - 1])
+  }
+}
+
 // `next_state` gives the state of the path with one more move.
 pub proof fn advance_follows_path(course: Course, path: [Int], state: State, move: SpecMove) {
   require survives(course.rules, path), path.size <= course.rules.length

@@ -57,26 +57,31 @@ proof fn narrowing_keeps_layers(
 
 proof fn corridor_keeps_paths(course: Course, corridor: Corridor, layers: [List<State>]) {
   require corridor.suits(course.rules), are_explored(course, corridor, layers)
-  claim are_reachable(course, layers)
+  claim loses_no_path(course, layers)
 }
 
-// A qualifying path's state is in each layer.
-proof fn path_is_listed(course: Course, layers: [List<State>], walk: Walk, time: Int) {
-  require are_reachable(course, layers),
-    qualifies(course.rules, walk.positions),
-    0 <= time < layers.size
+// If no step loses a path, each layer has every state from which a walk can finish.
+pub proof fn hopeful_states_are_listed(course: Course, layers: [List<State>], time: Int) {
+  require loses_no_path(course, layers), 0 <= time < layers.size
   decreases time
-  claim course.state_after(walk.positions[..time + 1]) is some(state) and layers[time].has(state)
+  claim has_hopeful_states(course, time, layers[time])
 
-  path = walk.positions
-  beginning_survives(course.rules, path, time + 1)
-  state_matches_path(course, path[..time + 1])
-  if time > 0 {
-    path_is_listed(course, layers, walk, time - 1)
-    state_matches_path(course, path[..time])
+  if time == 0 { return }
+
+  hopeful_states_are_listed(course, layers, time - 1)
+  prove keeps_paths(course, time - 1, layers[time - 1], layers[time])
+  prove every walk: Walk {
+    if walk.positions.size == time + 1 and can_finish(course.rules, walk.positions) {
+      course.state_after(walk.positions) is some(state) and layers[time].has(state)
+    }
+  } by {
+    path = walk.positions
+    before = Walk { positions: path[..time] }
+    hopeful_path_survives(course.rules, path)
+    prove can_finish(course.rules, before.positions)
+    state_matches_path(course, path)
+    state_matches_path(course, before.positions)
     moves_are_listed(course.rules, time, path[time] - path[time - 1])
-    prove can_pass(course.rules, time, path[time])
-    prove keeps_paths(course, time - 1, layers[time - 1], layers[time])
   }
 }
 
@@ -84,9 +89,10 @@ proof fn empty_corridor_has_no_path(course: Course, corridor: Corridor, layers: 
   require corridor.suits(course.rules), is_exhausted(course, corridor, layers)
   claim not can_last(course.rules, course.rules.length)
 
-  longer = layers + [List<State>()]
+  hopeful_states_are_listed(course, layers + [List<State>()], layers.size)
   prove every walk: Walk { not qualifies(course.rules, walk.positions) } by {
-    if qualifies(course.rules, walk.positions) { path_is_listed(course, longer, walk, layers.size) }
+    begun = Walk { positions: walk.positions[..min(layers.size + 1, walk.positions.size)] }
+    prove if qualifies(course.rules, walk.positions) { can_finish(course.rules, begun.positions) }
   }
 }
 
