@@ -12,6 +12,7 @@ import ./src/chance
 import ./src/counts { Counts }
 import ./src/course { Course }
 import ./src/died_out
+import ./src/going_on
 import ./src/meaning {
   can_finish, can_last, dies_out_at, dies_out_from, finishes, has_fault, is_hopeless_at,
   weight_after, is_valid, overall_weight, qualifies, qualifying_weight,
@@ -106,7 +107,7 @@ pub fn Sampler.draw_from(self, so_far: [Int], edit rng: Rng) -> List<Int> fails 
 
   if so_far.is_empty() { return @draw(edit rng) }
 
-  (state, total) = @counts.resume(so_far)
+  (state, total) = going_on.resume(@counts, so_far)
   @counts.path_from(so_far, state, uniform.below(total, edit rng))
 }
 

@@ -6,15 +6,13 @@ import big { Nat }
 
 import ./course { Course, State, advance_follows_path, hopeful_path_survives }
 import ./died_out { DiedOut }
-import ./listing { SpecMove, moves_are_listed, moves_at }
+import ./listing { SpecMove, moves_at }
 import ./meaning {
-  Walk, can_finish, can_last, can_pass, dies_out_at, dies_out_from, extended, finishes,
-  is_hopeless_at, qualifies, qualifying_weight, survives, weight_after, weight_through,
+  Walk, can_finish, can_last, dies_out_at, extended, finishes, qualifies, qualifying_weight,
+  survives, weight_after, weight_through,
 }
 import ./moves { Move, exact }
-import ./reach {
-  Reach, dying_step, explore, follow, follow_step, has_hopeful_states, hopeful_states_are_listed,
-}
+import ./reach { Reach, explore, has_hopeful_states, hopeful_states_are_listed }
 import ./rules { Rules }
 import ./schedule { Schedule }
 import ./tickets { finish, holder, holder_from, some_finish_has_a_ticket, some_ticket_has_a_finish }
@@ -65,6 +63,14 @@ pub fn Counts.new(take course: Course) -> Counts fails DiedOut {
   Counts { course, schedule, layers }
 }
 
+// Whether the counts have the state that a path leads to.
+pub spec fn Counts.lists(self, path: [Int], state: State) -> Bool {
+  survives(@course.rules, path)
+    and @course.state_after(path) == some(state)
+    and path.size <= @layers.size
+    and @layers[path.size - 1].has(state)
+}
+
 // Returns the total weight of the paths that qualify.
 pub fn Counts.total(self) -> Nat {
   claim result.value() == qualifying_weight(@course.rules)
@@ -74,59 +80,9 @@ pub fn Counts.total(self) -> Nat {
   @layers[0][start]
 }
 
-// Returns the state that a path so far leads to, and the total weight of the ways to finish it.
-pub fn Counts.resume(self, path: [Int]) -> (State, Nat) fails DiedOut {
-  require path.size > 0
-  proved require qualifying_weight(@course.rules) > 0
-  claim if succeeds {
-    @lists(path, result.0) and 0 < result.1.value() == weight_after(@course.rules, path)
-  }
-
-  claim if fails DiedOut(died) { dies_out_from(@course.rules, path, died.step) }
-  claim if fails DiedOut(died) {
-    died.hopeless_at is some(step) and is_hopeless_at(@course.rules, path, step)
-  }
-
-  claim if fails { not can_finish(@course.rules, path) }
-
-  state = follow(@course, @schedule, path) catch DiedOut(died) {
-    fail DiedOut { ..died, hopeless_at: @hopeless_step(path) }
-  }
-
-  count = @count_after(path, state)
-  if count.is_zero() {
-    step = dying_step(@course, @schedule, path, state)
-    fail DiedOut { step, hopeless_at: @hopeless_step(path) }
-  }
-
-  (state, count)
-}
-
-// Returns the first step at which a path that can't be finished had no completions left.
-fn Counts.hopeless_step(self, path: [Int]) -> Int {
-  proved require qualifying_weight(@course.rules) > 0 and not can_finish(@course.rules, path)
-  claim is_hopeless_at(@course.rules, path, result)
-
-  proof start_is_hopeful(@course.rules, path)
-  if path[0] != @course.rules.start { return 0 }
-  var state = @course.start() else panic("a course that was counted has a start")
-  for step in 1..path.size {
-    // The positions before this step lead to `state`, and could be finished all along.
-    invariant survives(@course.rules, path[..step])
-      and @course.state_after(path[..step]) == some(state)
-    invariant every size in 0..=step { can_finish(@course.rules, path[..size]) }
-
-    proof hopeful_path_survives(@course.rules, path[..step + 1])
-    state = follow_step(@course, @schedule, path, step, state) else return step
-    if @count_after(path[..step + 1], state).is_zero() { return step }
-  }
-
-  panic("a path that can't be finished is hopeless by its last position")
-}
-
 // Returns the total weight of the ways to finish a path that has broken no rule, and led to
 // `state`.
-fn Counts.count_after(self, path: [Int], state: State) -> Nat {
+pub fn Counts.count_after(self, path: [Int], state: State) -> Nat {
   proved require survives(@course.rules, path) and @course.state_after(path) == some(state)
   claim result.value() == weight_after(@course.rules, path)
   claim (result.value() > 0) == can_finish(@course.rules, path)

@@ -3,18 +3,12 @@
 part proofs/reach
 
 import ./corridor { Corridor, cost_in_states }
-import ./course {
-  Course, State, Window, advance_follows_path, hopeful_path_survives, state_matches_path,
-}
+import ./course { Course, State, hopeful_path_survives, state_matches_path }
 import ./died_out { DiedOut }
 import ./listing { moves_are_listed, moves_at }
-import ./meaning {
-  Walk, can_finish, can_last, can_last_from, can_pass, dies_out_at, dies_out_from, extended,
-  finishes, keeps_to, lasts, qualifies, survives,
-}
+import ./meaning { Walk, can_finish, can_last, can_pass, dies_out_at, lasts, qualifies }
 import ./moves { Move, exact }
 import ./proofs/dying { dead_stay_dead, is_first_death, walk_lasts }
-import ./rules { Rules }
 import ./schedule { Schedule }
 import ./search {
   add_successors, are_live, are_successors, everywhere, is_reached, successors, successors_are_live,
@@ -154,89 +148,6 @@ fn last_death(
   }
 
   panic("rules that have no path die out by the end")
-}
-
-// Returns the state that a path so far leads to. It dies out at the first position that no walk
-// could have next, or that breaks a rule.
-pub fn follow(course: Course, schedule: Schedule, path: [Int]) -> State fails DiedOut {
-  require path.size > 0
-  proved require schedule.follows(course.rules, course.rules.length)
-  claim if succeeds {
-    survives(course.rules, path) and course.state_after(path) == some(result)
-  }
-
-  claim if fails DiedOut(died) { dies_out_from(course.rules, path, died.step) }
-  claim if fails { not can_finish(course.rules, path) }
-
-  proof if path[0] == course.rules.start { state_matches_path(course, path[..1]) }
-  if path[0] != course.rules.start { fail DiedOut { step: 0 } }
-  var state = course.start() else fail DiedOut { step: 0 }
-  for step in 1..path.size {
-    // The positions before this step have broken no rule, and lead to `state`.
-    invariant survives(course.rules, path[..step])
-      and course.state_after(path[..step]) == some(state)
-
-    // The path is the only walk that keeps to its own positions.
-    proof positions_decide(course.rules, path, step)
-
-    // So if it dies here, no walk lasts through this step, and that's the first.
-    proof is_first_death(course.rules, path, step)
-    proof death_is_final(course.rules, path, step)
-    state = follow_step(course, schedule, path, step, state) else fail DiedOut { step }
-  }
-
-  state
-}
-
-// Returns the state after one of a path's steps, given the state before it. It's none if no walk
-// could have that position next, or if it breaks a rule.
-pub fn follow_step(
-  course: Course,
-  schedule: Schedule,
-  path: [Int],
-  step: Int,
-  state: State,
-) -> State? {
-  proved require schedule.follows(course.rules, course.rules.length) and 1 <= step < path.size
-  proved require survives(course.rules, path[..step])
-    and course.state_after(path[..step]) == some(state)
-  claim (result is not none) == survives(course.rules, path[..step + 1])
-  claim if result is not none { result == course.state_after(path[..step + 1]) }
-
-  proof moves_are_listed(course.rules, step, path[step] - path[step - 1])
-  if step > course.rules.length { return none }
-  size = i128(path[step]) - path[step - 1]
-  move = try schedule.at(step).first_where(each => each.size == size)
-  proof advance_follows_path(course, path[..step], state, move.exact())
-  course.advance(step - 1, state, move)
-}
-
-// Returns the first step that no walk survives, if it goes on from a path that can't be finished
-// and has led to `state`. The counts don't say how long such a walk lasts, so this has to search.
-pub fn dying_step(course: Course, schedule: Schedule, path: [Int], state: State) -> Int {
-  proved require schedule.follows(course.rules, course.rules.length)
-  proved require survives(course.rules, path) and course.state_after(path) == some(state)
-  proved require not can_finish(course.rules, path)
-  claim dies_out_from(course.rules, path, result)
-
-  // The search begins with the one state that the path leads to.
-  proof positions_are_live(course, path, state)
-
-  // It ends early, since a walk that lasted to the end would finish the path.
-  proof lasting_is_finishing(course.rules, path)
-  var states: List<State> = [state]
-  for time in path.size - 1..course.rules.length {
-    // These are just the states of the walks that go on from the path, and there are still some.
-    invariant are_live(course, path, time, states) and can_last_from(course.rules, path, time)
-
-    spec before = states
-    states = successors(course, time, states, schedule.at(time + 1), everywhere)
-    proof successors_are_live(course, path, time, before, states)
-    proof is_first_death(course.rules, path, time + 1)
-    if states.is_empty() { return time + 1 }
-  }
-
-  panic("a path that can't be finished dies out by the end")
 }
 
 // Whether the layers have every state that a qualifying path goes through, for as many steps as

@@ -35,23 +35,6 @@ proof fn weight_through_is_sum(rules: Rules, path: [Int], moves: [SpecMove]) {
   if moves.size > 0 { weight_through_is_sum(rules, path, moves[1..]) }
 }
 
-// If some path qualifies, an empty list can be finished, and so can the start alone.
-proof fn start_is_hopeful(rules: Rules, path: [Int]) {
-  require qualifying_weight(rules) > 0
-  claim can_finish(rules, path[..0])
-  claim if path.size > 0 { can_finish(rules, path[..1]) == (path[0] == rules.start) }
-
-  some_ticket_has_a_finish(rules, [rules.start])
-}
-
-// Whether the counts have the state that a path leads to.
-spec fn Counts.lists(self, path: [Int], state: State) -> Bool {
-  survives(@course.rules, path)
-    and @course.state_after(path) == some(state)
-    and path.size <= @layers.size
-    and @layers[path.size - 1].has(state)
-}
-
 proof fn hopeful_path_is_counted(counts: Counts, walk: Walk) {
   require 1 <= walk.positions.size <= counts.layers.size
   claim if can_finish(counts.course.rules, walk.positions) {

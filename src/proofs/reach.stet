@@ -95,32 +95,3 @@ proof fn empty_corridor_has_no_path(course: Course, corridor: Corridor, layers: 
     prove if qualifies(course.rules, walk.positions) { can_finish(course.rules, begun.positions) }
   }
 }
-
-// While there are positions so far, they're the only walk that keeps to them.
-proof fn positions_decide(rules: Rules, so_far: [Int], time: Int) {
-  require 0 <= time < so_far.size
-  claim can_last_from(rules, so_far, time) == survives(rules, so_far[..time + 1])
-  claim every walk: Walk {
-    if lasts(rules, so_far, time, walk.positions) { walk.positions == so_far[..time + 1] }
-  }
-}
-
-proof fn positions_are_live(course: Course, so_far: [Int], state: State) {
-  require survives(course.rules, so_far), course.state_after(so_far) == some(state)
-  claim are_live(course, so_far, so_far.size - 1, [state])
-  claim can_last_from(course.rules, so_far, so_far.size - 1)
-}
-
-proof fn lasting_is_finishing(rules: Rules, so_far: [Int]) {
-  require so_far.size <= rules.length + 1
-  claim can_last_from(rules, so_far, rules.length) == can_finish(rules, so_far)
-}
-
-// Positions that die out can't be finished.
-proof fn death_is_final(rules: Rules, so_far: [Int], step: Int) {
-  claim if dies_out_from(rules, so_far, step) { not can_finish(rules, so_far) }
-
-  if so_far.size <= rules.length + 1 and 0 <= step <= rules.length {
-    dead_stay_dead(rules, so_far, step, rules.length)
-  }
-}
