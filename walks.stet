@@ -17,6 +17,7 @@ import ./src/meaning {
   can_finish, can_last, dies_out_at, dies_out_from, finishes, has_fault, is_hopeless_at,
   weight_after, is_valid, overall_weight, qualifies, qualifying_weight,
 }
+import ./src/paths
 import ./src/picks { Pick, is_picked }
 import ./src/proofs/bounds { weight_is_bounded }
 import ./src/rules as request
@@ -74,7 +75,7 @@ pub fn Sampler.draw(self, edit rng: Rng) -> List<Int> {
 
   claim never panics except ["deep recursion"]
 
-  @counts.path_for(uniform.below(@total_weight(), edit rng))
+  paths.path_for(@counts, uniform.below(@total_weight(), edit rng))
 }
 
 // Draws a whole path that begins with the positions so far, whose first is the start. Each way to
@@ -108,7 +109,7 @@ pub fn Sampler.draw_from(self, so_far: [Int], edit rng: Rng) -> List<Int> fails 
   if so_far.is_empty() { return @draw(edit rng) }
 
   (state, total) = going_on.resume(@counts, so_far)
-  @counts.path_from(so_far, state, uniform.below(total, edit rng))
+  paths.path_from(@counts, so_far, state, uniform.below(total, edit rng))
 }
 
 // Returns the sum, over the paths that qualify, of the product of each one's moves' weights. If
@@ -147,5 +148,5 @@ pub fn Sampler.path_for(self, ticket: Nat) -> List<Int>? {
   claim terminates
 
   if ticket.compare(@total_weight()) >= 0 { return none }
-  @counts.path_for(copy ticket)
+  paths.path_for(@counts, copy ticket)
 }

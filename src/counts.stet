@@ -8,24 +8,24 @@ import ./course { Course, State, advance_follows_path, hopeful_path_survives }
 import ./died_out { DiedOut }
 import ./listing { SpecMove, moves_at }
 import ./meaning {
-  Walk, can_finish, can_last, dies_out_at, extended, finishes, qualifies, qualifying_weight,
-  survives, weight_after, weight_through,
+  Walk, can_finish, can_last, dies_out_at, extended, qualifying_weight, survives, weight_after,
+  weight_through,
 }
 import ./moves { Move, exact }
 import ./reach { Reach, explore, has_hopeful_states, hopeful_states_are_listed }
 import ./rules { Rules }
 import ./schedule { Schedule }
-import ./tickets { finish, holder, holder_from, some_finish_has_a_ticket, some_ticket_has_a_finish }
+import ./tickets { some_finish_has_a_ticket, some_ticket_has_a_finish }
 
 // The completions from each state that a walk can be in after some number of steps. A completion
 // counts as many times as the product of its moves' weights. A state that's left out has none.
-type Layer = Map<State, Nat>
+pub type Layer = Map<State, Nat>
 
 // `layers` has one for the start, and then one for each step.
 pub type Counts {
   pub readonly course: Course,
   pub readonly schedule: Schedule,
-  layers: List<Layer>,
+  pub readonly layers: List<Layer>,
 }
   claim @schedule.follows(@course.rules, @course.rules.length)
   claim are_counted(@course, @layers, 0)
@@ -136,73 +136,4 @@ fn completions(course: Course, time: Int, state: State, moves: [Move], later: La
   }
 
   total
-}
-
-// Returns the positions of the path that holds this ticket. The tickets are the numbers below the
-// total, and each path holds as many as its weight.
-pub fn Counts.path_for(self, take ticket: Nat) -> List<Int> {
-  proved require ticket.value() < qualifying_weight(@course.rules)
-  claim qualifies(@course.rules, result)
-  claim result == holder(@course.rules, (old ticket).value())
-
-  start = @course.start() else panic("a course that was counted has a start")
-  @path_from([start.position], start, ticket)
-}
-
-// Finishes a path, which has led to `reached`, with the completion that holds this ticket.
-pub fn Counts.path_from(self, take path: List<Int>, reached: State, take ticket: Nat) -> List<Int> {
-  spec rules = @course.rules
-  spec chosen = holder_from(rules, old path, (old ticket).value())
-
-  proved require @lists(path, reached) and ticket.value() < weight_after(@course.rules, path)
-  claim finishes(rules, old path, result) and result == chosen
-
-  var state = reached
-  while path.size <= @course.rules.length {
-    // The path has broken no rule, and the ticket is one of its completions'.
-    invariant @lists(path, state) and ticket.value() < weight_after(rules, path)
-
-    // What's left of the ticket still leads to the same path.
-    invariant finish(rules, path, moves_at(rules, path.size), ticket.value()) == chosen
-
-    (state, ticket) = @choose_move(path, state, ticket)
-    path.push(state.position)
-  }
-
-  path
-}
-
-// The moves divide a state's tickets among them, each taking its weight times the completions that
-// it leads to. Returns the state after the move that has this ticket, and a ticket for that state.
-fn Counts.choose_move(self, path: [Int], state: State, take ticket: Nat) -> (State, Nat) {
-  spec rules = @course.rules
-  spec chosen = finish(rules, path, moves_at(rules, path.size), (old ticket).value())
-  spec longer = path + [result.0.position]
-
-  proved require @lists(path, state) and path.size <= @course.rules.length
-  proved require ticket.value() < weight_after(@course.rules, path)
-  claim @lists(longer, result.0) and result.1.value() < weight_after(rules, longer)
-  claim finish(rules, longer, moves_at(rules, longer.size), result.1.value()) == chosen
-
-  later = @layers[path.size]
-  spec choices = moves_at(rules, path.size)
-  for at, move in @schedule.at(path.size) {
-    invariant ticket.value() < weight_through(rules, path, choices[at..])
-    invariant finish(rules, path, choices[at..], ticket.value()) == chosen
-
-    proof share_is_weight(self, path, state, move.exact())
-    prove choices[at..][1..] == choices[at + 1..]
-    next = @course.advance(path.size - 1, state, move) else continue
-    count = later.get(next) else continue
-    if ticket.checked_sub(count.mul(move.weight)) is some(rest) {
-      ticket = rest
-      continue
-    }
-
-    // Each of the next state's tickets stands for `move.weight` of this one's.
-    division = ticket.div_rem(move.weight) else panic("a move has weight")
-    return (next, division.quotient)
-  }
-
-  panic("a ticket is below its state's count")
 }

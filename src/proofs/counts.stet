@@ -67,7 +67,7 @@ proof fn count_is_weight(counts: Counts, path: [Int], state: State) {
   }
 }
 
-proof fn share_is_weight(counts: Counts, path: [Int], state: State, move: SpecMove) {
+pub proof fn share_is_weight(counts: Counts, path: [Int], state: State, move: SpecMove) {
   require counts.lists(path, state),
     path.size <= counts.course.rules.length,
     moves_at(counts.course.rules, path.size).has(move)
