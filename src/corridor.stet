@@ -14,16 +14,14 @@ import ./rules { Period, Rules, covered_by_strides }
 import ./span { Span, most_periods, move_limit, span_of }
 
 // For the start and each step, a window that no qualifying path is outside of. A position that's
-// inside may still have no way to finish. It has no windows while it's open.
+// inside may still have no way to finish.
 pub type Corridor { windows: List<Window> }
 
-// Whether every path that qualifies stays inside.
+// Whether it's as long as the walk, and every path that qualifies stays inside.
 pub spec fn Corridor.suits(self, rules: Rules) -> Bool {
-  every time, window in @windows { leaves_no_path_out(rules, time, window) }
+  @windows.size == rules.length + 1
+    and every time, window in @windows { leaves_no_path_out(rules, time, window) }
 }
-
-// Returns a corridor that leaves nothing out, and costs nothing to make.
-pub fn Corridor.open() -> Corridor { Corridor { windows: [] } }
 
 // A position is left out if it breaks a rule, or if even the smallest move would take it above the
 // next window, or the largest below it.
@@ -56,14 +54,18 @@ pub fn Corridor.new(course: Course) -> Corridor {
   Corridor { windows }
 }
 
-pub fn Corridor.is_open(self) -> Bool { @windows.is_empty() }
+// Returns the window for a walk that has taken `time` steps.
+pub fn Corridor.at(self, time: Int) -> Window {
+  proved require 0 <= time < @windows.size
 
-pub fn Corridor.at(self, time: Int) -> Window { @windows.get(time) else Window {} }
+  @windows[time]
+}
 
 // Returns roughly how many states could be listed for what it costs to make a corridor. Each step
 // takes about as much room as a state, and each period that covers it far less time.
 pub fn cost_in_states(rules: Rules) -> i128 {
   proved require is_valid(rules)
+  claim result >= 0
 
   var covered: i128 = 0
   for period in rules.periods { covered += period.count_covered(rules.length) }

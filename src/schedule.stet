@@ -29,6 +29,11 @@ pub spec fn Schedule.follows(self, rules: Rules, count: Int) -> Bool {
     and every indexes, moves in @known { exact(moves) == applied(rules, indexes) }
 }
 
+// Whether this step is the next to work out, or the latest.
+pub spec fn Schedule.is_ready_for(self, rules: Rules, step: Int) -> Bool {
+  @follows(rules, step - 1) or @follows(rules, step)
+}
+
 pub fn Schedule.new(rules: Rules) -> Schedule {
   claim result.follows(rules, 0)
 
@@ -40,15 +45,14 @@ pub fn Schedule.new(rules: Rules) -> Schedule {
   Schedule { sizes, steps: [], known: Map() }
 }
 
-// Returns how many steps it has worked out.
-pub fn Schedule.size(self) -> Int { @steps.size }
+// Works out the moves at a step, unless it already has. The steps have to come in order.
+pub fn Schedule.work_out(edit self, rules: Rules, step: Int) {
+  proved require is_valid(rules) and @is_ready_for(rules, step)
+  claim @follows(rules, step)
 
-// Works out the moves at the next step.
-pub fn Schedule.add_step(edit self, rules: Rules) {
-  proved require is_valid(rules) and @follows(rules, @steps.size)
-  claim @follows(rules, old @steps.size + 1)
+  if step <= @steps.size { return }
 
-  indexes = periods_in_effect(rules, @steps.size + 1)
+  indexes = periods_in_effect(rules, step)
   if not @known.has(indexes) {
     @known[indexes] = Frozen.of(apply_periods(rules, @sizes, indexes))
   }

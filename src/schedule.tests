@@ -10,6 +10,6 @@ test "a year of weeks and a holiday works out just four lists of moves" {
 
   rules = Rules { steps, periods, length: 365 }
   var schedule = Schedule(rules)
-  for _ in 0..365 { schedule.add_step(rules) }
+  for step in 1..=365 { schedule.work_out(rules, step) }
   expect schedule.known.keys() == [[0], [], [1], [2]]
 }

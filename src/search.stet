@@ -33,18 +33,40 @@ pub fn successors(
   proved require exact(moves) == moves_at(course.rules, time + 1)
   claim are_successors(course, time, states, result, zone)
 
+  successors_up_to(course, time, states, moves, zone, Size.largest())
+    else panic("no set is larger than the largest Size")
+}
+
+// The same, but it gives up and returns none once it has found more than `limit` states.
+pub fn successors_up_to(
+  course: Course,
+  time: Int,
+  states: [State],
+  moves: [Move],
+  zone: Zone,
+  limit: i128,
+) -> List<State>? {
+  require 0 <= time < course.rules.length
+  proved require exact(moves) == moves_at(course.rules, time + 1) and limit >= 0
+  claim if result is some(later) {
+    are_successors(course, time, states, later, zone) and later.size <= limit
+  }
+
+  claim if limit >= Size.largest() { result is not none }
+
   var found = Set<State>()
   for at, state in states {
     // The prover can find this by itself, but slowly, and so would each program that imports us.
     invariant are_successors(course, time, states[..at], found.keys(), zone)
 
     add_successors(course, time, state, moves, zone, edit found)
+    if found.size > limit { return none }
   }
 
   found.keys()
 }
 
-pub fn add_successors(
+fn add_successors(
   course: Course,
   time: Int,
   state: State,

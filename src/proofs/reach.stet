@@ -18,46 +18,57 @@ proof fn start_decides(course: Course) {
   dead_stay_dead(rules, [], 0, rules.length)
 }
 
-// Whether there are states in each layer, and all those that a walk can reach within the corridor.
-spec fn are_explored(course: Course, corridor: Corridor, layers: [List<State>]) -> Bool {
-  1 <= layers.size <= course.rules.length + 1
-    and (course.start() is some(start) and layers[0] == [start])
-    and (every states in layers { states.size > 0 })
-    and every time in 0..layers.size - 1 {
-      are_successors(course, time, layers[time], layers[time + 1], :inside(corridor.at(time + 1)))
-    }
+// Whether it has lost no path so far, and its latest layer has every state that a walk can be in.
+spec fn Reach.leaves_nothing_out(self, course: Course) -> Bool {
+  loses_no_path(course, @states)
+    and are_live(course, [], @states.size - 1, @states[@states.size - 1])
+    and can_last(course.rules, @states.size - 1)
+    and @schedule.is_ready_for(course.rules, @states.size)
 }
 
-// Whether no walk in the corridor lasts longer than these layers, either.
-spec fn is_exhausted(course: Course, corridor: Corridor, layers: [List<State>]) -> Bool {
-  are_explored(course, corridor, layers)
-    and layers.size <= course.rules.length
-    and are_successors(
-      course,
-      layers.size - 1,
-      layers[layers.size - 1],
-      [],
-      :inside(corridor.at(layers.size)),
-    )
+// Whether each layer after the one at `first` has some states, and all those that a walk can go on
+// to within the corridor.
+spec fn are_explored(
+  course: Course,
+  corridor: Corridor,
+  layers: [List<State>],
+  first: Int,
+) -> Bool {
+  0 <= first < layers.size and every time in first..layers.size - 1 {
+    layers[time + 1].size > 0
+      and is_corridor_step(course, corridor, time, layers[time], layers[time + 1])
+  }
+}
+
+spec fn is_corridor_step(
+  course: Course,
+  corridor: Corridor,
+  time: Int,
+  states: [State],
+  later: [State],
+) -> Bool {
+  corridor.suits(course.rules)
+    and 0 <= time < course.rules.length
+    and are_successors(course, time, states, later, :inside(corridor.at(time + 1)))
 }
 
 spec fn layer_at(layers: [List<State>], time: Int) -> [State] {
   if 0 <= time < layers.size { layers[time] } else { [] }
 }
 
-proof fn narrowing_keeps_layers(
+// A state that's left out is outside the corridor, where no qualifying path goes.
+proof fn corridor_keeps_paths(
   course: Course,
-  earlier: Corridor,
   corridor: Corridor,
   layers: [List<State>],
+  next: List<State>,
 ) {
-  require are_explored(course, earlier, layers), earlier.is_open() or identical(earlier, corridor)
-  claim are_explored(course, corridor, layers)
-}
+  spec time = layers.size - 1
 
-proof fn corridor_keeps_paths(course: Course, corridor: Corridor, layers: [List<State>]) {
-  require corridor.suits(course.rules), are_explored(course, corridor, layers)
-  claim loses_no_path(course, layers)
+  require loses_no_path(course, layers),
+    is_corridor_step(course, corridor, time, layers[time], next)
+
+  claim loses_no_path(course, layers + [next])
 }
 
 // If no step loses a path, each layer has every state from which a walk can finish.
@@ -85,13 +96,13 @@ pub proof fn hopeful_states_are_listed(course: Course, layers: [List<State>], ti
   }
 }
 
-proof fn empty_corridor_has_no_path(course: Course, corridor: Corridor, layers: [List<State>]) {
-  require corridor.suits(course.rules), is_exhausted(course, corridor, layers)
+proof fn empty_layer_has_no_path(course: Course, layers: [List<State>]) {
+  require loses_no_path(course, layers), layers[layers.size - 1].size == 0
   claim not can_last(course.rules, course.rules.length)
 
-  hopeful_states_are_listed(course, layers + [List<State>()], layers.size)
+  hopeful_states_are_listed(course, layers, layers.size - 1)
   prove every walk: Walk { not qualifies(course.rules, walk.positions) } by {
-    begun = Walk { positions: walk.positions[..min(layers.size + 1, walk.positions.size)] }
+    begun = Walk { positions: walk.positions[..min(layers.size, walk.positions.size)] }
     prove if qualifies(course.rules, walk.positions) { can_finish(course.rules, begun.positions) }
   }
 }
