@@ -129,7 +129,7 @@ test "a seed repeats its paths" (seed: u64) {
   expect first != sampler.draw(edit one)
 }
 
-// This is the limit that the README and the notes give.
+// This is the limit that the README gives.
 test "only a seed's low 64 bits choose the path" (seed: u64) {
   sampler = Sampler(coin(65))
   var one = random.new(seed), other = random.new(i128(seed) + (1 << 64))

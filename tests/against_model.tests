@@ -136,7 +136,7 @@ test "the drawn positions so far often meet each fate" {
 // No machine has the memory or the time to do something for each step of a walk this long.
 type HugeLength = Int where 1 << 40 <= it < 1 << 48
 
-test "steps that no walk reaches cost nothing, whatever they ask" (seed: u64, length: HugeLength) {
+test "walks that soon die out pay nothing for the later steps" (seed: u64, length: HugeLength) {
   var rng = random.new(seed)
   for _ in 0..20 {
     // A moving limit would have to be as long as the walk.

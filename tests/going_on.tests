@@ -119,7 +119,7 @@ test "positions so far may be at the ends of an Int" {
   expect step_of_death(falling, [least + 2, most]) == 1
 }
 
-test "the README's shop goes on as it says" {
+test "the shop goes on from its first days" {
   sampler = Sampler(shop())
   var rng = random.new(1)
   expect sampler.draw_from([2, 9, 7, 6, 5], edit rng)
@@ -180,4 +180,11 @@ test "the message says where a budget was spent" {
     == "no path meets the rules: all possibilities die out at step 365, "
       + "and the positions so far were hopeless at step 34"
   expect sampler.draw_from(spending(33), edit rng).starts_with(spending(33))
+}
+
+test "the README's budget goes on as it says" {
+  rules = Rules { steps: plain([0, 1, 2, 3]), length: 7, end: :at_most(10) }
+  var rng = random.new(1)
+  expect Sampler(rules).draw_from([0, 3, 4], edit rng) == [0, 3, 4, 5, 6, 6, 6, 9]
+  expect failure_of(rules, [0, 3, 6, 9, 12, 13]) == DiedOut { step: 7, hopeless_at: 4 }
 }
