@@ -80,6 +80,7 @@ fn spans_of(rules: Rules) -> List<Span> {
 
   var spans = List.filled(rules.length, span_of(rules.steps))
   for index, period in rules.periods {
+    // Each span has the moves that the periods so far give its step.
     invariant are_spans(rules, index, spans)
     invariant every span in spans { span.is_within(move_limit(index)) }
 

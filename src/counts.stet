@@ -4,7 +4,7 @@ part proofs/counts
 
 import big { Nat }
 
-import ./course { Course, State, advance_follows_path, hopeful_path_survives }
+import ./course { Course, State, advance_follows_path }
 import ./died_out { DiedOut }
 import ./listing { SpecMove, moves_at }
 import ./meaning {

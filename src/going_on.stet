@@ -5,14 +5,14 @@ part proofs/going_on
 import big { Nat }
 
 import ./counts { Counts }
-import ./course { Course, State, advance_follows_path, hopeful_path_survives, state_matches_path }
+import ./course { Course, State, advance_follows_path, hopeful_path_survives }
 import ./died_out { DiedOut }
 import ./listing { moves_are_listed }
 import ./meaning {
-  Walk, can_finish, can_last_from, dies_out_from, is_hopeless_at, lasts, qualifying_weight,
-  survives, weight_after,
+  can_finish, can_last_from, dies_out_from, is_hopeless_at, qualifying_weight, survives,
+  weight_after,
 }
-import ./proofs/dying { dead_stay_dead, is_first_death }
+import ./proofs/dying { is_first_death }
 import ./rules { Rules }
 import ./schedule { Schedule }
 import ./search { are_live, everywhere, successors, successors_are_live }
@@ -87,12 +87,13 @@ fn follow(counts: Counts, so_far: [Int], standard: Standard) -> Progress {
 
   course = counts.course
   proof start_is_hopeful(rules, so_far)
-  proof if so_far[0] == rules.start { state_matches_path(course, so_far[..1]) }
   if so_far[0] != course.rules.start { return :stopped_at(0) }
   var state = course.start() else panic("a course that was counted has a start")
   for step in 1..so_far.size {
-    // The positions before this step lead to `state`, and have met the standard all along.
+    // The positions before this step have broken no rule, and lead to `state`.
     invariant survives(rules, so_far[..step]) and course.state_after(so_far[..step]) == some(state)
+
+    // They've met the standard all along, so the step where this stops is the first that doesn't.
     invariant every size in 1..=step { meets(rules, so_far[..size], standard) }
 
     proof hopeful_path_survives(rules, so_far[..step + 1])

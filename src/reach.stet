@@ -58,7 +58,6 @@ fn explore_freely(course: Course, limit: i128) -> Reach fails DiedOut {
   var allowance = limit
   for time in 0..course.rules.length {
     invariant layers.size == time + 1 and loses_no_path(course, layers)
-    invariant schedule.follows(course.rules, time)
 
     // The latest layer has just the states that a walk can be in, and there are still some.
     invariant are_live(course, [], time, layers[time]) and can_last(course.rules, time)
@@ -67,7 +66,6 @@ fn explore_freely(course: Course, limit: i128) -> Reach fails DiedOut {
     moves = schedule.at(time + 1)
     next = successors_up_to(course, time, layers[time], moves, everywhere, allowance) else break
     proof successors_are_live(course, [], time, layers[time], next)
-    proof is_first_death(course.rules, [], time + 1)
     proof dead_stay_dead(course.rules, [], time + 1, course.rules.length)
     if next.is_empty() { fail DiedOut { step: time + 1 } }
 

@@ -165,7 +165,6 @@ fn Rules.first_overflow(self) -> Int? {
     invariant low == @start - farthest(@steps, @periods[..index], @length, -1) and fits_int(low)
 
     proof periods_add_distance(self, index + 1, 1)
-    proof periods_add_distance(self, index + 1, -1)
     (times, span) = (period.count_covered(@length), span_of(period.steps))
     high += times * span.rise()
     low -= times * span.fall()

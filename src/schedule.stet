@@ -119,6 +119,7 @@ fn apply_periods(rules: Rules, sizes: Sizes, indexes: [Int]) -> List<Move> {
 
   var moves = sizes.usual
   for at, index in indexes {
+    // These are the moves under the periods so far, and they leave room for another.
     invariant exact(moves) == applied(rules, indexes[..at]) and are_within(moves, move_limit(at))
 
     spec so_far = move_limit(at)

@@ -30,9 +30,7 @@ pub fn span_of(steps: [Step]) -> Span {
   claim result.is_within(move_limit(0))
 
   var least = Int.max_value(), most = Int.min_value()
-  for at, step in steps {
-    invariant max(most, 0) == longest(steps[..at], 1) and max(-least, 0) == longest(steps[..at], -1)
-
+  for step in steps {
     if step.weight > 0 {
       (least, most) = (min(least, step.size), max(most, step.size))
     }

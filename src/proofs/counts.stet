@@ -42,7 +42,6 @@ proof fn hopeful_path_is_counted(counts: Counts, walk: Walk) {
   }
 
   time = walk.positions.size - 1
-  hopeful_path_survives(counts.course.rules, walk.positions)
   prove has_hopeful_states(counts.course, time, counts.layers[time].keys())
 }
 

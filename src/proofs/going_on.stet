@@ -25,24 +25,12 @@ proof fn start_is_hopeful(rules: Rules, path: [Int]) {
   some_ticket_has_a_finish(rules, [rules.start])
 }
 
-// While there are positions so far, they're the only walk that keeps to them.
-proof fn positions_decide(rules: Rules, so_far: [Int], time: Int) {
-  require 0 <= time < so_far.size
-  claim can_last_from(rules, so_far, time) == survives(rules, so_far[..time + 1])
-  claim every walk: Walk {
-    if lasts(rules, so_far, time, walk.positions) { walk.positions == so_far[..time + 1] }
-  }
-}
-
 // No walk keeps to the positions beyond the first that breaks a rule, so they can't be finished.
 proof fn broken_positions_die_out(rules: Rules, so_far: [Int], step: Int) {
   require falls_short_at(rules, so_far, :alive, step)
   claim dies_out_from(rules, so_far, step) and not can_finish(rules, so_far)
 
-  positions_decide(rules, so_far, step)
-  if step > 0 { positions_decide(rules, so_far, step - 1) }
   is_first_death(rules, so_far, step)
-  if step <= rules.length { dead_stay_dead(rules, so_far, step, rules.length) }
 }
 
 proof fn positions_are_live(course: Course, so_far: [Int], state: State) {

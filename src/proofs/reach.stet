@@ -89,7 +89,6 @@ pub proof fn hopeful_states_are_listed(course: Course, layers: [List<State>], ti
     path = walk.positions
     before = Walk { positions: path[..time] }
     hopeful_path_survives(course.rules, path)
-    prove can_finish(course.rules, before.positions)
     state_matches_path(course, path)
     state_matches_path(course, before.positions)
     moves_are_listed(course.rules, time, path[time] - path[time - 1])

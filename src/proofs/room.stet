@@ -49,7 +49,6 @@ proof fn moves_are_within_gain(usual: [Step], periods: [Period], step: Int) {
     moves_are_within_gain(usual, earlier, step)
     (low, high) = (-gain(usual, earlier, step, -1), gain(usual, earlier, step, 1))
     (least, most) = (-longest(period.steps, -1), longest(period.steps, 1))
-    distinct_moves_are_between(period.steps, least, most)
     sums_are_between(
       moves_under(usual, earlier, step),
       distinct_moves(period.steps),
