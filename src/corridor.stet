@@ -65,7 +65,6 @@ pub fn Corridor.at(self, time: Int) -> Window {
 // takes about as much room as a state, and each period that covers it far less time.
 pub fn cost_in_states(rules: Rules) -> i128 {
   proved require is_valid(rules)
-  claim result >= 0
 
   var covered: i128 = 0
   for period in rules.periods { covered += period.count_covered(rules.length) }

@@ -55,7 +55,7 @@ fn explore_freely(course: Course, limit: i128) -> Reach fails DiedOut {
   start = course.start() else fail DiedOut { step: 0 }
   var layers: List<List<State>> = [[start]]
   var schedule = Schedule(course.rules)
-  var allowance = limit
+  var added: i128 = 0
   for time in 0..course.rules.length {
     invariant layers.size == time + 1 and loses_no_path(course, layers)
 
@@ -64,12 +64,12 @@ fn explore_freely(course: Course, limit: i128) -> Reach fails DiedOut {
 
     schedule.work_out(course.rules, time + 1)
     moves = schedule.at(time + 1)
-    next = successors_up_to(course, time, layers[time], moves, everywhere, allowance) else break
+    next = successors_up_to(course, time, layers[time], moves, everywhere, limit - added) else break
     proof successors_are_live(course, [], time, layers[time], next)
     proof dead_stay_dead(course.rules, [], time + 1, course.rules.length)
     if next.is_empty() { fail DiedOut { step: time + 1 } }
 
-    allowance -= next.size
+    added += next.size
     layers.push(next)
   }
 

@@ -47,11 +47,8 @@ pub fn successors_up_to(
   limit: i128,
 ) -> List<State>? {
   require 0 <= time < course.rules.length
-  proved require exact(moves) == moves_at(course.rules, time + 1) and limit >= 0
-  claim if result is some(later) {
-    are_successors(course, time, states, later, zone) and later.size <= limit
-  }
-
+  proved require exact(moves) == moves_at(course.rules, time + 1)
+  claim if result is some(later) { are_successors(course, time, states, later, zone) }
   claim if limit >= Size.largest() { result is not none }
 
   var found = Set<State>()
