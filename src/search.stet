@@ -51,12 +51,16 @@ pub fn successors_up_to(
   claim if result is some(later) { are_successors(course, time, states, later, zone) }
   claim if limit >= Size.largest() { result is not none }
 
+  // Each move is tested against a zone anyway, so that test may as well stop those that break a
+  // limit, which is far cheaper than trying them.
+  searched = if zone == everywhere { Zone.inside(course.window_at(time + 1)) } else { zone }
+
   var found = Set<State>()
   for at, state in states {
     // The prover can find this by itself, but slowly, and so would each program that imports us.
     invariant are_successors(course, time, states[..at], found.keys(), zone)
 
-    add_successors(course, time, state, moves, zone, edit found)
+    add_successors(course, time, state, moves, searched, edit found)
     if found.size > limit { return none }
   }
 
