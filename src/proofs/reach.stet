@@ -1,4 +1,4 @@
-// Why a layer is empty just when no walk lasts that long.
+// Why the forward pass loses no path, and has an empty layer only if there is none.
 
 part of reach
 
